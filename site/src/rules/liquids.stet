@@ -1,0 +1,130 @@
+// The account of where every drop is. Only this file can move liquid, and it can't make or lose
+// any.
+import ./mix { Mix }
+import ./vector { Vector }
+
+// A drop that lands this near to a puddle joins it.
+const puddle_reach = 36.0
+
+// A falling drop is at a point of the scene, and a trickling one is at a point of its piece.
+pub type Course = falling(at: Vector, velocity: Vector) | trickling(piece: Int, at: Vector)
+
+pub data Drip { mix: Mix, course: Course, is_foam: Bool = false }
+pub data Puddle { x: F64, mix: Mix }
+
+// `held` has what's in each piece, and `whole` is all that there was at the start.
+pub type Liquids {
+  pub readonly whole: Mix,
+  pub readonly lemon: Mix,
+  pub readonly held: List<Mix>,
+  pub readonly drips: List<Drip> = [],
+  pub readonly puddles: List<Puddle> = [],
+}
+  claim @whole.juice
+    == @lemon.juice
+      + @held.sum(mix => mix.juice)
+      + @drips.sum(drip => drip.mix.juice)
+      + @puddles.sum(puddle => puddle.mix.juice)
+  claim @whole.lemon
+    == @lemon.lemon
+      + @held.sum(mix => mix.lemon)
+      + @drips.sum(drip => drip.mix.lemon)
+      + @puddles.sum(puddle => puddle.mix.lemon)
+  claim @whole.soda
+    == @lemon.soda
+      + @held.sum(mix => mix.soda)
+      + @drips.sum(drip => drip.mix.soda)
+      + @puddles.sum(puddle => puddle.mix.soda)
+
+pub fn Liquids.new(lemon: Mix, take held: List<Mix>) -> Liquids {
+  whole = Mix {
+    juice: lemon.juice + held.sum(mix => mix.juice),
+    lemon: lemon.lemon + held.sum(mix => mix.lemon),
+    soda: lemon.soda + held.sum(mix => mix.soda),
+  }
+
+  Liquids { whole, lemon, held }
+}
+
+// Lets one drop out of the lemon.
+pub fn Liquids.squeeze(edit self, course: Course) {
+  claim @whole == old @whole and @held == old @held
+
+  @drips.push(Drip { mix: @lemon.take_drop(), course })
+}
+
+// Lets one drop out of a piece.
+pub fn Liquids.spill(edit self, piece: Int, course: Course, is_foam: Bool = false) {
+  claim @whole == old @whole
+  claim every other in 0..@held.size { other == piece or @held[other] == (old @held)[other] }
+
+  @drips.push(Drip { mix: @held[piece].take_drop(), course, is_foam })
+}
+
+pub fn Liquids.steer(edit self, drip: Int, course: Course) {
+  claim @whole == old @whole and @held == old @held
+
+  @drips[drip].course = course
+}
+
+// Stirs a drip into a piece. The last drip takes its place in the list.
+pub fn Liquids.land_in(edit self, drip: Int, piece: Int) {
+  claim @whole == old @whole
+  claim @held[piece] == old @held[piece].plus(@drips[drip].mix)
+  claim every other in 0..@held.size { other == piece or @held[other] == (old @held)[other] }
+
+  landed = @drips.swap_remove(drip)
+  @held[piece] = @held[piece].plus(landed.mix)
+}
+
+// Adds a drip to the puddle at `x`, or starts one. The last drip takes its place in the list.
+pub fn Liquids.land_on_table(edit self, drip: Int, x: F64) {
+  claim @whole == old @whole and @held == old @held
+
+  landed = @drips.swap_remove(drip)
+  if @puddles.find_where(puddle => (puddle.x - x).abs() <= puddle_reach) is some(near) {
+    @puddles[near].mix = @puddles[near].mix.plus(landed.mix)
+  } else {
+    @puddles.push(Puddle { x, mix: landed.mix })
+  }
+}
+
+// Whether the lemon is dry and nothing is on its way anywhere.
+pub fn Liquids.have_landed(self) -> Bool {
+  claim if result {
+    @whole.juice == @held.sum(mix => mix.juice) + @puddles.sum(puddle => puddle.mix.juice)
+      and @whole.lemon == @held.sum(mix => mix.lemon) + @puddles.sum(puddle => puddle.mix.lemon)
+      and @whole.soda == @held.sum(mix => mix.soda) + @puddles.sum(puddle => puddle.mix.soda)
+  }
+
+  @lemon.volume() == 0 and @drips.is_empty()
+}
+
+// Some liquid that weighs on a piece. `at` is a point of that piece, or none for what's inside it.
+pub data Load { piece: Int, parts: Int, at: Vector? = none }
+
+pub fn Liquids.loads(self) -> List<Load> {
+  // Each piece bears exactly the liquid that's in it or running over it.
+  claim every piece in 0..@held.size {
+    result.sum(load => load.parts_on(piece))
+      == @held[piece].volume() + @drips.sum(drip => drip.parts_on(piece))
+  }
+
+  var loads = List<Load>()
+  for piece, contents in @held { loads.push(Load { piece, parts: contents.volume() }) }
+  for drip in @drips {
+    if drip.course is :trickling(piece, at) {
+      loads.push(Load { piece, parts: drip.mix.volume(), at })
+    }
+  }
+
+  loads
+}
+
+spec fn Load.parts_on(self, piece: Int) -> Int {
+  if @piece == piece { @parts } else { 0 }
+}
+
+spec fn Drip.parts_on(self, piece: Int) -> Int {
+  if @course is :trickling(under, _) and under == piece { @mix.volume() } else { 0 }
+}
