@@ -1,0 +1,57 @@
+// A piece once the stack has been let go. It rocks on a springy joint where it meets its support.
+import ./pieces { Kind, Piece }
+import ./vector { Pose, Vector, xy }
+
+// The rules always advance by this many seconds, so that a squeeze goes the same on every screen.
+pub const tick = 1.0 / 60.0
+pub const gravity = 900.0
+
+// These say how quickly a joint swings, in radians a second, and how quickly the swinging dies
+// down.
+const swing_rate = 5.5
+const damping = 2.6
+
+// A flat foot has used half of its grip by this lean.
+const grip_lean = 0.03
+
+// `pin` is the point of the piece that it turns on, and `seat` is the same point on its support, or
+// in the scene if it has none. `grip` is the torque that a flat foot takes before it rolls onto its
+// edge, and `spring` is the torque that each radian of lean pushes back with.
+pub data Joint {
+  support: Int? = none,
+  pin: Vector = Vector {},
+  seat: Vector,
+  is_rigid: Bool = false,
+  grip: F64 = 0.0,
+  spring: F64 = 0.0,
+  inertia: F64 = 1.0,
+}
+
+pub type Footing = standing | tumbling(velocity: Vector) | fallen
+
+// `lean` is measured from the support, except that what hangs is measured from the vertical.
+pub data Body {
+  piece: Piece,
+  joint: Joint,
+  pose: Pose,
+  lean: F64 = 0.0,
+  spin: F64 = 0.0,
+  footing: Footing = :standing,
+}
+
+pub fn Body.kind(self) -> Kind { @piece.kind }
+pub fn Body.half_width(self) -> F64 { F64(@piece.kind.width) / 2.0 }
+pub fn Body.height(self) -> F64 { F64(@piece.kind.height) }
+pub fn Body.center(self) -> Vector { @pose.to_scene(xy(0, @height() / 2.0)) }
+pub fn Body.pivot(self) -> Vector { @pose.to_scene(@joint.pin) }
+pub fn Body.is_standing(self) -> Bool { @footing is :standing }
+
+// Whether a point of the piece is within its outline.
+pub fn Body.encloses(self, point: Vector) -> Bool {
+  point.x.abs() < @half_width() and 0.0 < point.y < @height()
+}
+
+pub fn Body.twist(edit self, torque: F64) {
+  resisted = @joint.grip * @lean / (@lean.abs() + grip_lean) + @joint.spring * @lean
+  @spin += (swing_rate * swing_rate * (torque - resisted) / @joint.inertia - damping * @spin) * tick
+}

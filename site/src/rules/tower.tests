@@ -1,0 +1,54 @@
+import ./pieces { Kind }
+
+fn at(kind: Kind, x: Int) -> Piece { Piece { kind, x } }
+
+fn inside(piece: Int, drops: Int) -> Load { Load { piece, parts: drops * parts_per_drop } }
+
+fn rested(stack: [Piece], loads: [Load]) -> Tower {
+  var tower = Tower(stack, loads)
+  tower.rest(loads)
+  tower
+}
+
+fn Tower.rest(edit self, loads: [Load]) {
+  for _ in 0..600 { @sway(loads) }
+}
+
+test "a straight tower stays straight" {
+  tower = rested([at(:cork, 0), at(:cup, 0), at(:cup, 0)], [inside(1, 50), inside(2, 100)])
+  expect tower.bodies.all(body => body.pose.angle == 0.0)
+}
+
+test "a cup that's off its cork's middle nods as it fills, and recovers as it empties" {
+  var tower = rested([at(:cork, 0), at(:cup, 20)], [inside(1, 50)])
+  at_first = tower.bodies[1].pose.angle
+  expect -0.3 < at_first < 0.0
+  tower.rest([inside(1, 70)])
+  expect tower.bodies[1].pose.angle < at_first - 0.2
+  tower.rest([inside(1, 50)])
+  expect tower.bodies[1].pose.angle.is_near(at_first, 0.01)
+}
+
+test "a ruler tips toward whichever cup is heavier" {
+  var tower = rested(
+    [at(:cork, 0), at(:ruler, 0), at(:cup, -80), at(:cup, 80)],
+    [inside(2, 60), inside(3, 50)],
+  )
+  expect tower.bodies[1].pose.angle > 0.01
+  tower.rest([inside(2, 60), inside(3, 90)])
+  expect tower.bodies[1].pose.angle < -0.1
+}
+
+test "liquid that's only running over a ruler tips it too" {
+  tower = rested([at(:cork, 0), at(:ruler, 0)], [Load { piece: 1, parts: 5000, at: xy(100, 8) }])
+  expect tower.bodies[1].pose.angle < -0.01
+}
+
+test "a mobile's heavier pan sinks as far as the other rises, and both stay level" {
+  mobile = Piece { kind: :mobile, x: 0, hung_at: 300 }
+  pan = Piece { kind: :pan, x: -104, hung_at: 100 }
+  tower = rested([mobile, pan, Piece { ..pan, x: 104 }, at(:cup, 104)], [inside(3, 50)])
+  (left, right) = (tower.bodies[1].pose, tower.bodies[2].pose)
+  expect right.origin.y < 80.0 and (left.origin.y + right.origin.y).is_near(200.0, 0.1)
+  expect left.angle.abs() < 0.01 and right.angle.abs() < 0.01
+}
