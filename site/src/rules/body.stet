@@ -1,4 +1,5 @@
 // A piece once the stack has been let go. It rocks on a springy joint where it meets its support.
+import math { pi }
 import ./pieces { Kind, Piece }
 import ./vector { Pose, Vector, xy }
 
@@ -54,4 +55,30 @@ pub fn Body.encloses(self, point: Vector) -> Bool {
 pub fn Body.twist(edit self, torque: F64) {
   resisted = @joint.grip * @lean / (@lean.abs() + grip_lean) + @joint.spring * @lean
   @spin += (swing_rate * swing_rate * (torque - resisted) / @joint.inertia - damping * @spin) * tick
+}
+
+pub fn Body.topple(edit self) {
+  side = if @pose.angle > 0.0 { -1.0 } else { 1.0 }
+  @footing = :tumbling(xy(70.0 * side, 0))
+  @spin = -3.0 * side
+}
+
+// A tumbling piece falls in front of the rest of the tower, and stops only at the table.
+pub fn Body.tumble(edit self, velocity: Vector) {
+  middle = xy(0, @height() / 2.0)
+  center = @center() + velocity * tick
+  lands_on_side = @kind() is :cup | :cork | :teapot
+  lowest = if lands_on_side { @half_width() } else { middle.y }
+  if center.y > lowest {
+    @pose = Pose.pinned(middle, center, @pose.angle + @spin * tick)
+    @footing = :tumbling(velocity - xy(0, gravity * tick))
+  } else {
+    @pose = Pose.pinned(
+      middle,
+      xy(center.x, lowest),
+      if lands_on_side { @spin.sign() * pi / 2.0 } else { 0.0 },
+    )
+    @footing = :fallen
+    @spin = 0.0
+  }
 }

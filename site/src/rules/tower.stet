@@ -1,5 +1,6 @@
 // How a tower leans under its own weight and the liquid's.
 import ./body { Body, tick }
+import ./bumps { stop_at_bumps }
 import ./joints { joint_for }
 import ./liquids { Load }
 import ./mix { parts_per_drop }
@@ -7,6 +8,13 @@ import ./pieces { Piece }
 import ./stack { settle }
 import ./vector { Pose, Vector, xy }
 import ./vessels
+
+// A piece comes off when it leans this far, in radians, or when what it stands on slopes this much.
+const toppling_lean = 1.15
+const slipping_slope = 0.7
+
+// While a tower is being built, a hand keeps each piece from leaning further than this.
+const steadied_lean = 0.6
 
 // Each body comes after the one that supports it.
 pub type Tower { pub readonly bodies: List<Body> }
@@ -71,19 +79,34 @@ fn Tower.burdens(self, loads: [Load]) -> List<Burden> {
   burdens
 }
 
-// Lets the tower sway for one tick.
-pub fn Tower.sway(edit self, loads: [Load]) {
+// Lets the tower sway for one tick. Nothing falls while it's steadied.
+pub fn Tower.sway(edit self, loads: [Load], is_steadied: Bool = false) {
   burdens = @burdens(loads)
   for i, burden in burdens {
     edit body = @bodies[i]
-    if body.is_standing() and not body.joint.is_rigid {
-      body.twist(burden.weight * body.pivot().x - burden.moment.x)
-    }
+    if body.joint.is_rigid or not body.is_standing() { continue }
+    body.twist(burden.weight * body.pivot().x - burden.moment.x)
+    if is_steadied and body.pose.angle * body.spin.sign() > steadied_lean { body.spin = 0.0 }
   }
 
+  stop_at_bumps(edit @bodies)
   for i in 0..@bodies.size {
-    if @bodies[i].is_standing() and not @bodies[i].joint.is_rigid { @turn(i) }
+    match copy @bodies[i].footing {
+      :standing if not is_steadied and @loses_footing(@bodies[i]) => @bodies[i].topple()
+      :standing => if not @bodies[i].joint.is_rigid { @turn(i) }
+      :tumbling(velocity) => @bodies[i].tumble(velocity)
+      :fallen => {}
+    }
   }
+}
+
+fn Tower.loses_footing(self, body: Body) -> Bool {
+  if body.kind().hangs() { return false }
+  support = body.joint.support else return false
+  under = @bodies[support]
+  not under.is_standing()
+    or under.pose.angle.abs() > slipping_slope
+    or body.pose.angle.abs() > toppling_lean
 }
 
 fn Tower.turn(edit self, i: Int) {
@@ -98,3 +121,5 @@ fn Tower.turn(edit self, i: Int) {
   angle = if body.kind().hangs() { body.lean } else { under.angle + body.lean }
   body.pose = Pose.pinned(body.joint.pin, under.to_scene(body.joint.seat), angle)
 }
+
+pub fn Tower.is_still(self) -> Bool { @bodies.all(body => body.spin.abs() < 0.1) }

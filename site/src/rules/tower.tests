@@ -52,3 +52,25 @@ test "a mobile's heavier pan sinks as far as the other rises, and both stay leve
   expect right.origin.y < 80.0 and (left.origin.y + right.origin.y).is_near(200.0, 0.1)
   expect left.angle.abs() < 0.01 and right.angle.abs() < 0.01
 }
+
+test "a second cork props a ruler up" {
+  loads = [inside(3, 100)]
+  propped = rested([at(:cork, 0), at(:cork, 100), at(:ruler, 0), at(:cup, 60)], loads)
+  free = rested([at(:cork, 0), at(:cork, 200), at(:ruler, 0), at(:cup, 60)], loads)
+  expect propped.bodies[2].pose.angle > -0.02 and free.bodies[2].pose.angle < -0.2
+}
+
+test "the table stops a ruler's low end" {
+  tower = rested([at(:cork, 0), at(:ruler, 60), at(:cup, 140)], [inside(2, 100)])
+  expect tower.bodies[1].pose.to_scene(xy(112, 0)).y.abs() < 3.0
+}
+
+test "a cup slides off one that leans too far, unless a hand steadies them" {
+  stack = [at(:cork, 0), at(:cork, 0), at(:cup, 40), at(:cup, 64)]
+  loads = [inside(2, 50), inside(3, 50)]
+  expect rested(stack, loads).bodies.map(body => body.footing)
+    == [:standing, :standing, :standing, :fallen]
+  var steadied = Tower(stack, loads)
+  for _ in 0..600 { steadied.sway(loads, is_steadied: true) }
+  expect steadied.bodies.all(body => body.is_standing())
+}

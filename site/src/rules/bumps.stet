@@ -1,0 +1,88 @@
+// Stops a leaning piece when it meets another piece or the table. It rests there without pushing.
+import ./body { Body }
+import ./vector { Vector, xy }
+
+// Pieces that are stacked exactly aren't bumping, so a corner has to be this far in.
+const slack = 0.5
+
+// The share of its speed with which a joint bounces back.
+const bounce = 0.15
+
+// A corner of `mover` that's inside `obstacle`, or inside the table if that's none.
+data Bump { mover: Int, obstacle: Int?, at: Vector, way_out: Vector }
+
+pub fn stop_at_bumps(edit bodies: List<Body>) {
+  for bump in find_bumps(bodies) {
+    stop_joints(edit bodies, bump)
+    if bump.obstacle is some(obstacle) {
+      stop_joints(edit bodies, Bump {
+        mover: obstacle,
+        obstacle: bump.mover,
+        at: bump.at,
+        way_out: bump.way_out * -1.0,
+      })
+    }
+  }
+}
+
+fn find_bumps(bodies: [Body]) -> List<Bump> {
+  var bumps = List<Bump>()
+  for mover, body in bodies {
+    if not body.is_standing() or body.kind() == :mobile { continue }
+    for at in corners(body) {
+      if at.y < -slack {
+        bumps.push(Bump { mover, obstacle: none, at, way_out: xy(0, 1) })
+      }
+
+      for obstacle, other in bodies {
+        if obstacle == mover or body.joint.support == obstacle or other.joint.support == mover {
+          continue
+        }
+
+        if way_out_of(other, at) is some(way_out) {
+          bumps.push(Bump { mover, obstacle, at, way_out })
+        }
+      }
+    }
+  }
+
+  bumps
+}
+
+fn corners(body: Body) -> [Vector; 4] {
+  (side, top) = (body.half_width(), body.height())
+  pose = body.pose
+  [
+    pose.to_scene(xy(-side, 0)),
+    pose.to_scene(xy(side, 0)),
+    pose.to_scene(xy(-side, top)),
+    pose.to_scene(xy(side, top)),
+  ]
+}
+
+// The direction of a body's nearest face, if the point is inside it.
+fn way_out_of(body: Body, at: Vector) -> Vector? {
+  point = body.pose.to_piece(at)
+  to_side = body.half_width() - point.x.abs()
+  if to_side <= slack or not body.is_standing() { return none }
+  from_middle = point.y - body.height() / 2.0
+  to_end = body.height() / 2.0 - from_middle.abs()
+  if to_end <= slack { return none }
+  body.pose.turn(if to_side < to_end { xy(point.x.sign(), 0) } else { xy(0, from_middle.sign()) })
+}
+
+// Stops each joint under the mover that's driving it further in. A joint that carries the obstacle
+// too moves them together, and is left alone.
+fn stop_joints(edit bodies: List<Body>, bump: Bump) {
+  var joint = bump.mover
+  while not carries(bodies, joint, bump.obstacle) {
+    edit body = bodies[joint]
+    if body.spin * (bump.at - body.pivot()).cross(bump.way_out) < 0.0 { body.spin *= -bounce }
+    joint = body.joint.support else return
+  }
+}
+
+fn carries(bodies: [Body], carrier: Int, piece: Int?) -> Bool {
+  carried = piece else return false
+  carried == carrier or carries(bodies, carrier, bodies[carried].joint.support)
+}
