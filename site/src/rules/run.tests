@@ -1,0 +1,92 @@
+import ./mix { Hue }
+import ./pieces { Kind }
+
+fn at(kind: Kind, x: Int) -> Piece { Piece { kind, x } }
+
+fn Run.hue(self, piece: Int) -> Hue { @liquids.held[piece].hue() }
+fn Run.drops(self, piece: Int) -> F64 { @liquids.held[piece].in_drops() }
+fn Run.spilled(self) -> F64 { @liquids.puddles.sum(puddle => puddle.mix.in_drops()) }
+
+test "a perfectly straight tower gets you nowhere" {
+  run = play([at(:cup, -64), at(:cup, 64), at(:cup, 0), at(:cup, 0), at(:cup, 0)], each(1, 20))
+  expect [run.drops(0), run.drops(1), run.drops(2), run.drops(3)] == [50.0, 50.0, 50.0, 50.0]
+  expect run.hue(4) == :pink and run.spilled() > 45.0
+}
+
+test "a leaning cup dribbles into the one beside it, however slowly it's filled" {
+  run = play(
+    [at(:cup, -80), at(:cup, 80), at(:cork, 0), at(:cork, 0), at(:cup, 20)],
+    each(1, 8, 20),
+  )
+  expect [run.hue(0), run.hue(1), run.hue(4)] == [:purple, :pink, :pink]
+}
+
+test "a sponge keeps the cup under it dry" {
+  run = play([at(:cup, 80), at(:sponge, 80), at(:cork, 0), at(:cork, 0), at(:cup, 20)], 10)
+  expect run.drops(0) == 50.0
+    and (run.drops(1) + run.drops(4)).is_near(150.0, 0.0001)
+    and run.drops(1) >= 50.0
+    and run.spilled() == 0.0
+}
+
+test "a spoon carries a dribble to its bowl, and tips it out" {
+  stack = [
+    at(:cup, 204), at(:cork, 120), at(:cork, 120), at(:spoon, 120), at(:cork, 0), at(:cork, 0),
+    at(:cork, 0), at(:cup, 20),
+  ]
+  expect play(stack, 10).hue(0) == :pink
+}
+
+test "a teapot pours across a gap, the way that it faces" {
+  teapot = Piece { kind: :teapot, x: -80, is_turned: true }
+  stack = [
+    at(:cup, -240),
+    at(:cork, -80),
+    teapot,
+    at(:cork, 0),
+    at(:cork, 0),
+    at(:cork, 0),
+    at(:cup, -20),
+  ]
+  expect play(stack, 10).hue(0) == :pink
+}
+
+test "waiting before the squeeze changes nothing" {
+  stack = [at(:cup, 80), at(:cork, 0), at(:cup, 24)]
+  var run = Run(stack)
+  for _ in 0..each(7, 1000) { run.step(0) }
+  while not run.is_over() { run.step(10) }
+  expect run.liquids == play(stack, 10).liquids
+}
+
+test "a drop that runs off a ruler doesn't climb back by way of an overhanging teapot" {
+  var run = Run([at(:book, 88), at(:ruler, 8), Piece { ..at(:teapot, -96), has_soda: true }])
+  for _ in 0..1200 { run.step(20) }
+  expect run.is_over()
+}
+
+type Notch = Int where -25 <= it <= 25
+data Toss { kind: Kind, notch: Notch, is_turned: Bool, has_soda: Bool }
+type Jumble = List<Toss> where it.size <= 14
+
+test "on any heap of things, every drop comes to rest where liquid can stay" (heap: Jumble) {
+  stack = heap.filter(toss => not toss.kind.hangs()).map(toss => Piece {
+    kind: toss.kind,
+    x: 4 * toss.notch,
+    is_turned: toss.is_turned,
+    has_soda: toss.has_soda and toss.kind.is_vessel(),
+  })
+
+  var run = Run(stack)
+  for _ in 0..3600 { run.step(20) }
+  expect run.is_over()
+  poured_in = 100 + stack.sum(piece => vessels.first_contents(piece).volume()) / 1000
+  expect (run.liquids.held.sum(mix => mix.in_drops()) + run.spilled()).is_near(
+    F64(poured_in),
+    0.0001,
+  )
+  for i, piece in stack {
+    expect run.drops(i) <= vessels.capacity(piece.kind) + gulp
+    expect run.drops(i) == 0.0 or piece.kind.is_vessel() or piece.kind == :sponge
+  }
+}
