@@ -1,6 +1,7 @@
 // One try at a picture: a tower is let go, and a lemon is squeezed over it until it's dry.
 import ./body { Body, tick }
 import ./drips
+import ./foam
 import ./liquids { Liquids }
 import ./mix { drops_of }
 import ./pieces { Piece }
@@ -28,11 +29,14 @@ const gulp = 3.0
 // How hard the lemon is squeezed, in drops a second.
 pub type Pace = Int where 0 <= it <= 20
 
+// What's going on at the top of a piece. Drops that could go either way take turns.
+pub data Brim { is_pouring: Bool = false, foam: F64 = 0.0, next_side: F64 = 1.0 }
+
 pub type Run {
   pub readonly tower: Tower,
   pub readonly liquids: Liquids,
   pub readonly lemon_at: Vector,
-  pub readonly is_pouring: List<Bool>,
+  pub readonly brims: List<Brim>,
   pub readonly has_begun: Bool = false,
   pub readonly ticks: Int = 0,
   top_cup: Int?,
@@ -50,7 +54,7 @@ pub fn Run.new(stack: [Piece]) -> Run {
     tower: Tower(stack, liquids.loads()),
     liquids,
     lemon_at: xy(F64(top_cup.map(i => stack[i].x) else 0), F64(tallest + lemon_clearance)),
-    is_pouring: List.filled(stack.size, false),
+    brims: List.filled(stack.size, Brim {}),
     top_cup,
   }
 }
@@ -119,19 +123,31 @@ fn Run.pour(edit self, piece: Int) {
   body = @tower.bodies[piece]
   drops = @liquids.held[piece].in_drops()
   room = vessels.room(body)
-  @is_pouring[piece] =
-    drops > (if @is_pouring[piece] { max(room - gulp, 0.0) } else { room + min(gulp, room) })
-  either_side = if @ticks % 4 == 0 { 1.0 } else { -1.0 }
-  if @is_pouring[piece] {
-    @liquids.spill(piece, vessels.way_out(body, piece, either_side))
+  edit brim = @brims[piece]
+  limit = if brim.is_pouring { max(room - gulp, 0.0) } else { room + min(gulp, room) }
+  brim.is_pouring = drops > limit
+  if foam.runs_over(brim.foam, body, drops) {
+    @liquids.spill(piece, foam.way_out(body, piece, brim.next_side), is_foam: true)
+    brim.foam = foam.after_blob(brim.foam)
+  } else if brim.is_pouring {
+    @liquids.spill(piece, vessels.way_out(body, piece, brim.next_side))
+  } else {
+    if @quiet_ticks > 0 { brim.foam = foam.subsided(brim.foam) }
+    return
   }
+
+  brim.next_side = -brim.next_side
 }
 
 fn Run.move_drips(edit self) {
   for i in reverse 0..@liquids.drips.size {
     match drips.next(@liquids.drips[i], @tower.bodies) {
       :goes_on(course) => @liquids.steer(i, course)
-      :lands_in(piece) => @liquids.land_in(i, piece)
+      :lands_in(piece) => {
+        edit brim = @brims[piece]
+        brim.foam = foam.after_drop(brim.foam, @liquids.held[piece], @liquids.drips[i].mix)
+        @liquids.land_in(i, piece)
+      }
       :lands_on_table(x) => @liquids.land_on_table(i, x)
     }
   }

@@ -51,6 +51,17 @@ test "a teapot pours across a gap, the way that it faces" {
   expect play(stack, 10).hue(0) == :pink
 }
 
+test "soda foams over into both neighbors, and then the lemon wins" {
+  soda_cup = Piece { ..at(:cup, 0), has_soda: true }
+  run = play([at(:cup, -68), at(:cup, 68), at(:cork, 0), at(:cork, 0), soda_cup], each(1, 8, 20))
+  expect [run.hue(0), run.hue(1), run.hue(4)] == [:blue_green, :blue_green, :pink]
+}
+
+test "soda that no lemon finds stays where it is" {
+  run = play([Piece { ..at(:cup, -200), has_soda: true }, at(:cork, 0), at(:cup, 0)], 20)
+  expect run.liquids.held[0] == drops_of(juice: 50, soda: 5)
+}
+
 test "waiting before the squeeze changes nothing" {
   stack = [at(:cup, 80), at(:cork, 0), at(:cup, 24)]
   var run = Run(stack)

@@ -69,15 +69,16 @@ pub fn takes_in(body: Body, point: Vector) -> Bool {
   }
 }
 
+pub fn is_leaning(body: Body) -> Bool { body.pose.angle.abs() >= pouring_lean }
+
 // The way that a drop leaves a piece. If the piece is upright, it goes over `either_side`, 1 or -1.
 pub fn way_out(body: Body, piece: Int, either_side: F64) -> Course {
-  is_leaning = body.pose.angle.abs() >= pouring_lean
-  side = if is_leaning { -body.pose.angle.sign() } else { either_side }
+  side = if is_leaning(body) { -body.pose.angle.sign() } else { either_side }
   facing = body.piece.facing()
   match body.kind() {
-    :cup if is_leaning => leap(body, xy(35.0 * side, body.height()), xy(24.0 * side, 0))
+    :cup if is_leaning(body) => leap(body, xy(35.0 * side, body.height()), xy(24.0 * side, 0))
     :teapot => leap(body, xy(spout.x * facing, spout.y), body.pose.turn(xy(210.0 * facing, 130)))
-    :spoon if side == facing or not is_leaning =>
+    :spoon if side == facing or not is_leaning(body) =>
       leap(body, xy(71.0 * facing, 8), xy(24.0 * facing, 0))
     :spoon => :trickling(piece, xy((bowl_offset - 24.0) * facing, body.height()))
     :cup => :trickling(piece, xy(body.half_width() * side, body.height() - 1.0))
