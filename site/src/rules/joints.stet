@@ -14,7 +14,7 @@ table grip_and_spring(kind: Kind) -> (F64, F64) {
   else    => (6000.0, 90000.0)
 }
 
-const mobile_spring = 17000.0
+const mobile_spring = 12000.0
 
 pub fn joint_for(spot: Spot, earlier: [Spot]) -> Joint {
   foot = xy(F64(spot.piece.x), F64(spot.base))

@@ -1,0 +1,69 @@
+// A child's picture, and whether a tower matches it.
+import ./mix { Hue }
+import ./pieces { Kind, Piece }
+import ./run { Run }
+import ./stack { Spot, settle }
+
+// A cup counts as the one in the picture if it's built within this distance of it, across and up.
+pub const leeway = 28
+
+// One cup of a picture.
+pub data Goal { x: Int, base: Int, hue: Hue }
+
+// `solution` is one tower that works. Its fixtures are the ones that are on the table at the start,
+// and its other pieces are the kit. Nothing can be built above `ceiling`.
+pub data Picture { title: Text, note: Text, ceiling: Int, goals: List<Goal>, solution: List<Piece> }
+
+pub fn Picture.fixtures(self) -> List<Piece> { @solution.filter(piece => piece.kind.is_fixture()) }
+
+// How far the table goes on each side of its middle.
+pub fn Picture.reach(self) -> Int { (@ceiling + 180) * 2 / 3 }
+
+// The blank page at the end has no cups to match.
+pub fn Picture.is_blank(self) -> Bool { @goals.is_empty() }
+
+// The position in the stack of the cup that stands where the goal is.
+pub fn Goal.cup_among(self, spots: [Spot]) -> Int? {
+  claim (result is none) == not spots.any(spot => @is_met_by(spot))
+  claim if result is some(i) { 0 <= i < spots.size and @is_met_by(spots[i]) }
+
+  spots.find_where(spot => {
+    spot.piece.kind == :cup
+      and (spot.piece.x - @x).abs() <= leeway
+      and (spot.base - @base).abs() <= leeway
+  })
+}
+
+spec fn Goal.is_met_by(self, spot: Spot) -> Bool {
+  spot.piece.kind == Kind.cup
+    and @x - leeway <= spot.piece.x <= @x + leeway
+    and @base - leeway <= spot.base <= @base + leeway
+}
+
+// What has become of one cup of the picture.
+pub type Finding = missing | fell | holds(Hue)
+
+pub fn Picture.findings(self, run: Run) -> List<Finding> {
+  spots = settle(run.tower.bodies.map(body => body.piece))
+  @goals.map(goal => finding(goal.cup_among(spots), run))
+}
+
+fn finding(cup: Int?, run: Run) -> Finding {
+  claim if result is :holds(hue) {
+    cup is some(i) and run.tower.bodies[i].footing is :standing and run.liquids.held[i].hue() == hue
+  }
+
+  i = cup else return :missing
+  if run.tower.bodies[i].is_standing() { :holds(run.liquids.held[i].hue()) } else { :fell }
+}
+
+pub fn Picture.is_matched_by(self, run: Run) -> Bool {
+  // Nobody wins by stopping halfway, or while a drop could still spoil a cup.
+  claim if result {
+    run.liquids.lemon.volume() == 0 and run.liquids.drips.is_empty()
+  }
+
+  not @is_blank()
+    and run.is_over()
+    and @findings(run) == @goals.map(goal => Finding.holds(goal.hue))
+}
