@@ -27,18 +27,19 @@ pub fn stop_at_bumps(edit bodies: List<Body>) {
 
 fn find_bumps(bodies: [Body]) -> List<Bump> {
   var bumps = List<Bump>()
+  outlines = bodies.map(outline)
   for mover, body in bodies {
     if not body.is_standing() or body.kind() == :mobile { continue }
-    for at in corners(body) {
+    for at in outlines[mover].corners {
       if at.y < -slack {
         bumps.push(Bump { mover, obstacle: none, at, way_out: xy(0, 1) })
       }
+    }
 
-      for obstacle, other in bodies {
-        if obstacle == mover or body.joint.support == obstacle or other.joint.support == mover {
-          continue
-        }
-
+    for obstacle, other in bodies {
+      if obstacle == mover or not outlines[mover].is_near(outlines[obstacle]) { continue }
+      if body.joint.support == obstacle or other.joint.support == mover { continue }
+      for at in outlines[mover].corners {
         if way_out_of(other, at) is some(way_out) {
           bumps.push(Bump { mover, obstacle, at, way_out })
         }
@@ -49,15 +50,31 @@ fn find_bumps(bodies: [Body]) -> List<Bump> {
   bumps
 }
 
-fn corners(body: Body) -> [Vector; 4] {
-  (side, top) = (body.half_width(), body.height())
-  pose = body.pose
-  [
-    pose.to_scene(xy(-side, 0)),
-    pose.to_scene(xy(side, 0)),
-    pose.to_scene(xy(-side, top)),
-    pose.to_scene(xy(side, top)),
-  ]
+// `low` and `high` are the corners of the upright box around a body.
+data Outline { corners: [Vector; 4], low: Vector, high: Vector }
+
+fn outline(body: Body) -> Outline {
+  center = body.center()
+  across = body.pose.turn(xy(body.half_width(), 0))
+  up = center - body.pose.origin
+  extent = xy(across.x.abs() + up.x.abs(), across.y.abs() + up.y.abs())
+  Outline {
+    corners: [
+      center - across - up,
+      center + across - up,
+      center - across + up,
+      center + across + up,
+    ],
+    low: center - extent,
+    high: center + extent,
+  }
+}
+
+fn Outline.is_near(self, other: Outline) -> Bool {
+  @low.x < other.high.x
+    and other.low.x < @high.x
+    and @low.y < other.high.y
+    and other.low.y < @high.y
 }
 
 // The direction of a body's nearest face, if the point is inside it.

@@ -15,6 +15,9 @@ pub table Kind | label: Str    | width: Int | height: Int | weight: F64 {
   pan          | "hanging pan" | 104        | 8           | 25.0
 }
 
+// Pieces are put down on a grid of this size.
+pub const notch = 4
+
 // A pan hangs this far from the middle of its mobile.
 pub const mobile_arm = 104
 
