@@ -134,6 +134,23 @@ pub const pictures: List<Picture> = [
   ),
 ]
 
+// The last page has nothing to solve, so its `solution` is only its kit.
+const blank_page = Picture {
+  title: "Your Own Mess",
+  note: "There's no picture this time. Here's everything in the drawer, so see what you can make.",
+  ceiling: 390,
+  goals: [],
+  solution: List.filled(6, cup(0))
+    + List.filled(3, with_soda(cup(0)))
+    + List.filled(14, cork(0))
+    + List.filled(3, at(:ruler, 0))
+    + List.filled(2, at(:spoon, 0))
+    + List.filled(2, at(:sponge, 0))
+    + List.filled(2, at(:teapot, 0)),
+}
+
+pub const pages: List<Picture> = pictures + [blank_page]
+
 // A picture of a solution's cups, whose colors are listed in the order that they're stacked.
 fn drawn(
   title: Str,

@@ -2,6 +2,7 @@
 // by the game's own rules as it works out these constants, and the claim is about what it found.
 // The page doesn't import this file.
 import ./album { pictures }
+import ./build { is_allowed, replaced }
 import ./picture { Picture }
 import ./pieces { Piece, notch }
 import ./run { Pace, play }
@@ -50,7 +51,7 @@ fn forgives_a_shaky_hand(picture: Picture) -> Bool {
 }
 
 fn wins(stack: [Piece], picture: Picture, pace: Pace) -> Bool {
-  picture.is_matched_by(play(stack, pace))
+  is_allowed(stack, picture) and picture.is_matched_by(play(stack, pace))
 }
 
 // Every way of putting one piece a notch to the left or the right of where it should be.
@@ -59,7 +60,7 @@ fn slips(solution: [Piece]) -> List<List<Piece>> {
   for i, piece in solution {
     if piece.kind.is_fixture() { continue }
     for slip in [-notch, notch] {
-      stacks.push(solution[..i] + [Piece { ..piece, x: piece.x + slip }] + solution[i + 1..])
+      stacks.push(replaced(solution, i, Piece { ..piece, x: piece.x + slip }).stack)
     }
   }
 
