@@ -1,0 +1,106 @@
+// The tower that a player is working on, and the try that's under way on it.
+import extra/undo
+import ./build { Supply, is_allowed }
+import ./picture { Picture }
+import ./pieces { Piece, notch }
+import ./run { Pace, Run }
+import ./stack { Placed }
+
+pub type Bench {
+  pub readonly picture: Picture,
+  pub readonly stack: List<Piece>,
+  pub readonly run: Run,
+  pub readonly selected: Int? = none,
+  history: undo.History<List<Piece>>,
+}
+
+// Starts from a stack that was saved, or from a clear table if that stack isn't allowed.
+pub fn Bench.new(picture: Picture, saved: [Piece]) -> Bench {
+  var bench = Bench {
+    picture,
+    stack: picture.fixtures(),
+    run: Run(picture.fixtures()),
+    history: undo.History<List<Piece>>.new(),
+  }
+
+  _ = bench.set_stack(saved)
+  bench
+}
+
+// Every change to the stack comes through here. It starts the try afresh.
+fn Bench.set_stack(edit self, stack: [Piece]) -> Bool {
+  claim if result { is_allowed(@stack, @picture) } else { identical(self, old self) }
+
+  if not is_allowed(stack, @picture) { return false }
+  @stack = stack
+  @selected = none
+  @retry()
+  true
+}
+
+// Returns false, and changes nothing, if the change isn't allowed.
+fn Bench.change(edit self, stack: [Piece]) -> ignorable Bool {
+  before = copy @stack
+  if not @set_stack(stack) { return false }
+  if @stack != before { @history.record(before) }
+  true
+}
+
+pub fn Bench.place(edit self, placed: Placed?) -> Bool {
+  wanted = placed else return false
+  if not @change(wanted.stack) { return false }
+  @selected = wanted.at
+  true
+}
+
+pub fn Bench.retry(edit self) { @run = Run(@stack) }
+pub fn Bench.step(edit self, pace: Pace) { @run.step(pace) }
+pub fn Bench.select(edit self, at: Int?) { @selected = at }
+pub fn Bench.put_back(edit self, at: Int) { @change(build.without(@stack, at)) }
+pub fn Bench.clear(edit self) { @change(@picture.fixtures()) }
+pub fn Bench.build_solution(edit self) { @change(copy @picture.solution) }
+pub fn Bench.can_undo(self) -> Bool { @history.can_undo() }
+pub fn Bench.is_clear(self) -> Bool { @stack.all(piece => piece.kind.is_fixture()) }
+pub fn Bench.selected_piece(self) -> Piece? { @stack[try @selected] }
+
+pub fn Bench.undo(edit self) {
+  var stack = copy @stack
+  if @history.undo(edit stack) { _ = @set_stack(stack) }
+}
+
+// Selects the next piece that can be moved, going round to the first after the last.
+pub fn Bench.select_next(edit self) {
+  movable = List.filled_by(@stack.size, i => i).filter(i => not @stack[i].kind.is_fixture())
+  current = @selected else -1
+  @selected = movable.min_by(i => (i <= current, i))
+}
+
+// Takes something from the tray. Soda goes into the selected piece.
+pub fn Bench.add(edit self, supply: Supply) -> Bool {
+  match supply {
+    :piece(kind) => @place(build.added(@stack, kind, @picture))
+    :soda => @adjust(:add_soda)
+  }
+}
+
+pub type Adjustment = left | right | up | down | turn | add_soda | remove_soda
+
+// Adjusts the selected piece.
+pub fn Bench.adjust(edit self, adjustment: Adjustment) -> Bool {
+  at = @selected else return false
+  piece = copy @stack[at]
+  placed: Placed? = match adjustment {
+    :left => build.slid(@stack, at, -notch)
+    :right => build.slid(@stack, at, notch)
+    :up => build.restacked(@stack, at, true)
+    :down => build.restacked(@stack, at, false)
+    :turn => build.replaced(@stack, at, Piece {
+      ..piece,
+      is_turned: piece.kind.can_turn() and not piece.is_turned,
+    })
+    :add_soda => build.replaced(@stack, at, Piece { ..piece, has_soda: true })
+    :remove_soda => build.replaced(@stack, at, Piece { ..piece, has_soda: false })
+  }
+
+  @place(placed)
+}

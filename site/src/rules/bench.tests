@@ -1,0 +1,50 @@
+import ./album { pages }
+
+test "each change can be undone, and a refused one isn't a step" {
+  var bench = Bench(pages[0], [])
+  expect bench.add(:piece(:cup)) and bench.adjust(:right)
+  expect not bench.add(:soda) and not bench.add(:piece(:ruler))
+  expect bench.stack == [Piece { kind: :cup, x: 4 }]
+  bench.undo()
+  expect bench.stack == [Piece { kind: :cup, x: 0 }]
+  bench.undo()
+  expect bench.is_clear() and not bench.can_undo()
+}
+
+test "changing the tower in the middle of a squeeze starts the try again" {
+  var bench = Bench(pages[0], pages[0].solution)
+  for _ in 0..300 { bench.step(10) }
+  bench.select_next()
+  expect bench.run.has_begun
+  expect bench.adjust(:left)
+  expect bench.run == Run(bench.stack)
+}
+
+test "a saved tower that isn't allowed is left out" {
+  expect Bench(pages[3], pages[2].solution).stack == pages[3].fixtures()
+}
+
+type Move = add(Supply) | adjust(Adjustment) | next | put_back | undo | clear | solve | squeeze
+
+test "whatever a player does, the tower is allowed and is the one being tried" (
+  page: u8,
+  moves: List<Move>,
+) {
+  var bench = Bench(pages[Int(page) % pages.size], [])
+  for move in moves {
+    match move {
+      :add(supply) => _ = bench.add(supply)
+      :adjust(adjustment) => _ = bench.adjust(adjustment)
+      :next => bench.select_next()
+      :put_back => if bench.selected is some(at) { bench.put_back(at) }
+      :undo => bench.undo()
+      :clear => bench.clear()
+      :solve => bench.build_solution()
+      :squeeze => bench.step(20)
+    }
+
+    expect is_allowed(bench.stack, bench.picture)
+    expect bench.run.tower.bodies.map(body => body.piece) == bench.stack
+    expect bench.selected_piece()?.kind.is_fixture() != true
+  }
+}
