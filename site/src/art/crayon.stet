@@ -2,6 +2,7 @@
 import browser
 import random
 import ../rules/vector { Pose, Vector, xy }
+import ./alphabet
 import ./colors { Color }
 import ./shapes
 
@@ -121,4 +122,20 @@ pub fn faintly(pen: Pen, strength: F64, draw: fn()) {
   pen.global_alpha = strength
   draw()
   pen.restore()
+}
+
+// Writes words that are centered on a point, with capitals of that height.
+pub fn write(pen: Pen, words: Str, at: Vector, height: F64, color: Color, width: F64 = 2.0) {
+  writing = alphabet.write(words)
+  path = Path2D()
+  for letter in writing.letters {
+    path.add_path(Path2D(letter.path), e: letter.x - writing.width / 2.0, f: letter.y - 7.0)
+  }
+
+  posed(pen, Pose(at), () => {
+    pen.scale(height / 14.0, -height / 14.0)
+    pen.stroke_style = color.css()
+    pen.line_width = width
+    pen.stroke(path)
+  })
 }

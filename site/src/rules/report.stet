@@ -1,0 +1,43 @@
+// How a try is going, in words.
+import ./picture { Finding, Goal, Picture }
+import ./run { Run }
+
+pub fn status(picture: Picture, run: Run) -> Text {
+  findings = picture.findings(run)
+  missing = findings.count(finding => finding == :missing)
+  if picture.is_matched_by(run) { return "Just like the picture!" }
+  if run.is_over() { return verdict(picture, findings) }
+  if run.liquids.lemon.volume() == 0 { return "Wait for the last drips…" }
+  if run.has_begun {
+    return "Squeeze until the lemon is dry. You can rest whenever you like."
+  }
+
+  if missing > 0 {
+    return "Stand a cup in each dashed outline: {missing} to go."
+  }
+
+  if picture.is_blank() { return "Build whatever you like, and then squeeze." }
+  "Every cup is in its place. Now hold the lemon to squeeze it."
+}
+
+// Names the highest cup that went wrong, since the ones below usually follow from it.
+fn verdict(picture: Picture, findings: [Finding]) -> Text {
+  goals = picture.goals
+  wrong = List.filled_by(goals.size, i => i).filter(i => findings[i] != :holds(goals[i].hue))
+  highest = wrong.max_by(i => goals[i].base) else return "What a lovely mess."
+  "Not quite: {goals.size - wrong.size} of {goals.size} right. {fault(goals[highest], findings[highest])}"
+}
+
+fn fault(goal: Goal, finding: Finding) -> Text {
+  match finding {
+    :missing => "A {goal.hue.label} cup is missing from its place."
+    :fell => "A cup fell off."
+    :holds(hue) => "A cup that should be {goal.hue.label} is {hue.label}."
+  }
+}
+
+pub fn describe_picture(picture: Picture) -> Text {
+  if picture.is_blank() { return "A blank page" }
+  hues = picture.goals.sorted_by(goal => (-goal.base, goal.x)).map(goal => goal.hue.label)
+  "A child's picture of cups. From the top: {hues.join(", ")}"
+}

@@ -1,0 +1,82 @@
+// What's beside the table: the picture to match, and the lemon's controls.
+import browser
+import icons { Icon }
+import ../art/drawing
+import ../art/sheet
+import ../game
+import ../rules/album { pages }
+import ../rules/mix { parts_per_drop }
+import ../rules/report
+import ./lettering { Lettering }
+
+pub view TapedPicture() {
+  picture = pages[game.page]
+
+  <section class="brief" key={game.page}>
+    <figure class="taped">
+      <canvas
+        role="img"
+        aria-label={report.describe_picture(picture)}
+        on.mount={keep_painted(element)}
+      ></canvas>
+    </figure>
+    <h2><Lettering words={picture.title}/></h2>
+    <p>{picture.note}</p>
+  </section>
+}
+
+fn keep_painted(canvas: HTMLCanvasElement) {
+  ResizeObserver(_ => {
+    picture = pages[game.page]
+    sheet.paint(canvas, drawing.frame(picture), pen => drawing.draw(pen, picture))
+  }).observe(canvas)
+}
+
+pub view LemonControls() {
+  live status = report.status(game.bench.picture, game.bench.run)
+  live has_begun = game.bench.run.has_begun
+
+  <section class="controls">
+    <p role="status" class="verdict" class.won={game.is_won}>{@status}</p>
+    <SqueezeButton/>
+    <label class="pace">
+      <span>"Gently"</span>
+      <input
+        type="range"
+        aria-label="Drops a second"
+        min="1"
+        max="20"
+        value={game.pace}
+        on.input={game.set_pace(value)}
+      />
+      <span>"Hard"</span>
+    </label>
+    <div class="afterward">
+      <button disabled={not @has_begun} on.click={game.retry()}>
+        <Icon name={icons.rotate_ccw}/>"Try again"
+      </button>
+    </div>
+  </section>
+}
+
+view SqueezeButton() {
+  live drops_left = game.bench.run.liquids.lemon.volume() / parts_per_drop
+
+  // The empty on.pointermove makes the button hear a release that happens outside it.
+  <button
+    id="squeeze"
+    aria-disabled={game.is_dry}
+    class.squeezing={game.is_squeezing}
+    on.pointerdown={if event.button == 0 { game.squeeze() }}
+    on.pointermove={}
+    on.pointerup={game.let_go()}
+    on.pointercancel={game.let_go()}
+    on.contextmenu={event.prevent_default()}
+    on.keydown={if event.key is " " | "Enter" and not event.repeat { game.squeeze() }}
+    on.keyup={if event.key is " " | "Enter" { game.let_go() }}
+    on.keydown.tab={game.let_go()}
+  >
+    <Lettering words={if game.is_dry { "All squeezed" } else { "Hold to squeeze" }}/>
+    <small>"{@drops_left.with_noun("drop", "drops")} left"</small>
+  </button>
+}
