@@ -97,6 +97,42 @@ button.primary { --crayon: #ff8fbf }
 
 .stage canvas { position: absolute; inset: 0; width: 100%; height: 100%; touch-action: none }
 
+#tower.can-grab { cursor: grab }
+#tower.grabbing { cursor: grabbing }
+
+.piece-tools { position: absolute; bottom: 3px; left: 50%; translate: -50%; display: flex; gap: 6px }
+.piece-tools button { min-width: 44px; min-height: 0; height: 32px; white-space: nowrap }
+
+/* The tray. */
+
+.tray { grid-area: tray; display: flex; flex-wrap: wrap; align-items: center; gap: 10px }
+.supplies, .tools { display: flex; gap: 8px; min-width: 0 }
+.tools { margin-left: auto }
+
+.supply {
+  position: relative;
+  flex: 0 1 72px;
+  width: 72px;
+  min-width: 0;
+  height: auto;
+  padding: 3px;
+  touch-action: none;
+}
+
+.supply:enabled { cursor: grab }
+.supply canvas { width: 100%; min-width: 0; aspect-ratio: 1; pointer-events: none }
+
+.supply b {
+  position: absolute;
+  right: -6px;
+  bottom: -6px;
+  width: 24px;
+  line-height: 24px;
+  color: #fff;
+  background: var(--purple);
+  border-radius: 50% 44% 52% 46%;
+}
+
 /* The picture on the wall. */
 
 .brief { grid-area: brief; display: grid; gap: 6px; align-content: start }
@@ -159,5 +195,6 @@ button.primary { --crayon: #ff8fbf }
   .brief { grid-template: auto 1fr / min(32%, 170px) minmax(0, 1fr); gap: 2px 14px; font-size: 14px }
   .taped { grid-row: span 2; align-self: start; margin: 4px 0 }
   .controls { gap: 4px }
+  .supply { flex-basis: 56px; width: 56px }
   #squeeze { padding: 8px 12px 4px; font-size: 22px }
 }

@@ -1,6 +1,8 @@
+import widgets/tooltips
 import ./views/lettering { Lettering }
 import ./views/side { LemonControls, TapedPicture }
 import ./views/stage { Stage }
+import ./views/tray { Tray }
 
 view Page() {
   <div class="kitchen light">
@@ -10,7 +12,9 @@ view Page() {
     <main>
       <TapedPicture/>
       <Stage/>
+      <Tray/>
       <LemonControls/>
     </main>
+    <tooltips.Tooltips/>
   </div>
 }

@@ -1,23 +1,7 @@
-import test_tabs { BrowserTab, css, open_tab, role, wait }
+import test_tabs { BrowserTab, css, wait }
+import ./steps { drag_in, drops_left, hold_squeeze, open_game, pixel, point, status, supply, tower }
 
 with test_tabs
-
-fn open_game() -> BrowserTab {
-  tab = open_tab("/")
-  tab.set_frame_rate(5)
-  wait(400ms)
-  tab
-}
-
-fn status(tab: BrowserTab) -> Text { tab.texts(css(".verdict")).join("") }
-fn drops_left(tab: BrowserTab) -> Text { tab.texts(css("#squeeze small")).join("") }
-
-fn hold_squeeze(tab: BrowserTab, time: Duration) {
-  tab.point_at(css("#squeeze"), 100.0, 30.0)
-  tab.pointer_down()
-  wait(time)
-  tab.pointer_up()
-}
 
 test "the lemon drips at the chosen pace while it's held, and a retry fills it at once" {
   tab = open_game()
@@ -31,4 +15,94 @@ test "the lemon drips at the chosen pace while it's held, and a retry fills it a
   expect status(tab) == "Squeeze until the lemon is dry. You can rest whenever you like."
   tab.click("Try again")
   expect drops_left(tab) == "100 drops left"
+}
+
+fn build_first_tower(tab: BrowserTab, cork_x: F64) {
+  drag_in(tab, "cork", cork_x, 30.0)
+  drag_in(tab, "cork", cork_x, 150.0)
+  drag_in(tab, "cup", -24.0, 150.0)
+  drag_in(tab, "cup", 48.0, 30.0)
+}
+
+// Names the color of a patch of the canvas. It takes several pixels, since wax is speckled.
+fn color_near(tab: BrowserTab, x: F64, y: F64) -> Text {
+  (across, down) = pixel(tab, x, y)
+  specks = List.filled_by(6, i => tab.color_at(css("#tower"), across + F64(i), down + F64(i % 3)))
+  color = specks.min_by(speck => speck.r + speck.g + speck.b) else panic("there are six")
+  if color.r > color.b + 40 and color.b > color.g + 30 { return "pink" }
+  if color.b > color.r + 25 and color.r > color.g + 25 { return "purple" }
+  if color.g > color.r + 70 { "blue-green" } else { "none" }
+}
+
+test "a leaning tower is dragged together, and holding the lemon turns both cups pink" {
+  tab = open_game()
+  expect status(tab) == "Stand a cup in each dashed outline: 2 to go."
+  build_first_tower(tab, -44.0)
+  expect tower(tab) == "cork at -44, 0; purple cup at 48, 0; cork at -44, 48; purple cup at -24, 96"
+  expect tab.texts(css(".supply b")) == ["0", "0"]
+  expect status(tab) == "Every cup is in its place. Now hold the lemon to squeeze it."
+  wait(1s)
+  expect color_near(tab, 66.0, 12.0) == "purple" and color_near(tab, 68.0, 42.0) == "none"
+  expect color_near(tab, 90.0, -6.0) == "none"
+  point(tab, -14.0, 244.0)
+  tab.pointer_down()
+  wait(18s)
+  tab.pointer_up()
+  expect status(tab) == "Just like the picture!"
+
+  // The low cup has filled to its brim, and has run over into a puddle.
+  expect color_near(tab, 66.0, 12.0) == "pink" and color_near(tab, 68.0, 42.0) == "pink"
+  expect color_near(tab, 90.0, -6.0) == "pink"
+}
+
+test "a straight tower fails, and changing it starts a fresh try" {
+  tab = open_game()
+  build_first_tower(tab, -24.0)
+  hold_squeeze(tab, 15s)
+  expect status(tab) == "Not quite: 1 of 2 right. A cup that should be pink is purple."
+  point(tab, 48.0, 30.0)
+  tab.pointer_down()
+  tab.pointer_up()
+  expect drops_left(tab) == "0 drops left"
+  tab.click("Nudge right")
+  expect drops_left(tab) == "100 drops left"
+  expect tower(tab) == "cork at -24, 0; purple cup at 52, 0; cork at -24, 48; purple cup at -24, 96"
+}
+
+test "a piece that's dragged off the table goes back in the tray, and Undo brings it back" {
+  tab = open_game()
+  tab.click("Add cup, 2 left")
+  point(tab, 0.0, 30.0)
+  tab.pointer_down()
+  tab.point_at(supply("cork"), 20.0, 20.0)
+  tab.pointer_up()
+  expect tower(tab) == "An empty table" and tab.is_visible("Add cup, 2 left")
+  tab.click("Undo")
+  expect tower(tab) == "purple cup at 0, 0"
+  tab.click("Clear")
+  expect tower(tab) == "An empty table"
+}
+
+test "a piece that would be too high is refused, with a reason" {
+  tab = open_game()
+  for name in ["cork", "cork", "cup", "cup"] { drag_in(tab, name, 0.0, 250.0) }
+  expect status(tab) == "That won't fit there." and tab.is_visible("Add cup, 1 left")
+}
+
+test "a touch that's canceled moves nothing, and a second finger doesn't take over a drag" {
+  tab = open_game()
+  tab.click("Add cup, 2 left")
+  (x, y) = pixel(tab, 0.0, 30.0)
+  (far, _) = pixel(tab, 100.0, 30.0)
+  tab.finger_down(css("#tower"), x, y)
+  tab.finger_move(css("#tower"), far, y)
+  tab.cancel_touch()
+  expect tower(tab) == "purple cup at 0, 0"
+  tab.finger_down(css("#tower"), x, y)
+  tab.finger_move(css("#tower"), far, y)
+  tab.finger_down(css("#tower"), 20.0, y, finger: 2)
+  tab.finger_move(css("#tower"), 50.0, y, finger: 2)
+  tab.finger_up(finger: 2)
+  tab.finger_up()
+  expect tower(tab) == "purple cup at 100, 0"
 }

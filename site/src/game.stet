@@ -1,13 +1,21 @@
 // The picture that's up, the tower that's being built for it, and the squeeze.
 import ./rules/album { pages }
-import ./rules/bench { Bench }
+import ./rules/bench { Adjustment, Bench }
 import ./rules/body { tick }
+import ./rules/build { Supply }
 import ./rules/run { Pace }
+import ./rules/stack { Placed }
+
+const no_room = "That won't fit there."
+const no_vessel = "Soda goes in a cup, a spoon or a teapot. Drag it to one, or pick one first."
 
 pub var page = 0
-pub var bench = Bench(pages[0], pages[0].solution)
+pub var bench = Bench(pages[0], [])
 pub var pace: Pace = 10
 pub var is_squeezing = false
+
+// This says why the last change was refused, for a few seconds.
+pub var complaint: Text? = none
 
 // These time the drawing's flourishes, and the rules never see them.
 pub var seconds_since_filled = 0.0
@@ -46,7 +54,12 @@ task let_go_on_leaving {
   }
 }
 
-pub fn squeeze() { @is_squeezing = not @is_dry }
+pub fn squeeze() {
+  @is_squeezing = not @is_dry
+  @complaint = none
+  select(none)
+}
+
 pub fn let_go() { @is_squeezing = false }
 pub fn set_pace(drops_a_second: Pace) { @pace = drops_a_second }
 
@@ -54,4 +67,50 @@ pub fn retry() {
   let_go()
   @bench.retry()
   @seconds_since_filled = 0.0
+}
+
+pub fn select(at: Int?) { @bench.select(at) }
+
+pub fn add(supply: Supply) {
+  after_change(@bench.add(supply), if supply is :soda { no_vessel } else { no_room })
+}
+
+pub fn place(placed: Placed?, is_soda: Bool) {
+  after_change(@bench.place(placed), if is_soda { no_vessel } else { no_room })
+}
+
+pub fn adjust(adjustment: Adjustment) { after_change(@bench.adjust(adjustment), no_room) }
+
+pub fn put_back(at: Int) {
+  @bench.put_back(at)
+  tower_changed()
+}
+
+pub fn put_back_selected() { put_back(@bench.selected else return) }
+
+pub fn undo() {
+  @bench.undo()
+  tower_changed()
+}
+
+pub fn clear() {
+  @bench.clear()
+  tower_changed()
+}
+
+fn after_change(was_made: Bool, excuse: Str) {
+  if was_made { tower_changed() } else { complain(excuse) }
+}
+
+fn tower_changed() {
+  let_go()
+  @complaint = none
+}
+
+action complain(words: Text) {
+  restart if running
+
+  @complaint = words
+  await sleep(4s)
+  @complaint = none
 }

@@ -1,4 +1,6 @@
 // The guides that are drawn around a tower.
+import ../rules/body { Body }
+import ../rules/carry { Carry }
 import ../rules/picture { Picture }
 import ../rules/run { Run }
 import ../rules/stack { settle }
@@ -68,4 +70,21 @@ pub fn confetti(pen: Pen, from: Vector, seconds: F64) {
       () => crayon.solid(pen, shapes.star(Vector {}, 11.0), color, edge: color),
     )
   }
+}
+
+pub fn selection(pen: Pen, body: Body) {
+  around =
+    shapes.rounded(-body.half_width() - 6.0, -5, body.half_width() + 6.0, body.height() + 6.0, 5)
+  crayon.posed(
+    pen,
+    body.pose,
+    () => crayon.dashes(pen, around + around[..1], colors.orange, width: 2.4),
+  )
+}
+
+// What's being carried shows faintly at the pointer, as well as solidly where it would land.
+pub fn cargo(pen: Pen, carried: Carry) {
+  :piece(piece, _) = carried.cargo else return things.soda_box(pen, carried.middle() + xy(0, 24))
+  foot = carried.middle() - xy(0, F64(piece.kind.height) / 2.0)
+  crayon.faintly(pen, 0.25, () => things.draw(pen, things.fresh(piece, foot)))
 }

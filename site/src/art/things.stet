@@ -178,3 +178,11 @@ fn mobile(pen: Pen) {
   for x in [-1.0, 1.0] { crayon.dot(pen, xy(x * mobile_arm, 0), 6.0, colors.red) }
   crayon.solid(pen, shapes.star(Vector {}, 16.0), colors.yellow, edge: colors.orange)
 }
+
+pub fn soda_box(pen: Pen, middle: Vector) {
+  crayon.posed(pen, Pose(middle, 0.15), () => {
+    crayon.solid(pen, shapes.box(-22, -26, 22, 26), colors.blue_green)
+    crayon.blot(pen, shapes.box(-20, -9, 20, 11), colors.paper)
+    crayon.write(pen, "soda", xy(0, 1), 9.5, ink, width: 3.0)
+  })
+}

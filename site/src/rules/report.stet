@@ -1,6 +1,8 @@
 // How a try is going, in words.
+import ./mix { Mix }
 import ./picture { Finding, Goal, Picture }
 import ./run { Run }
+import ./stack { Spot, settle }
 
 pub fn status(picture: Picture, run: Run) -> Text {
   findings = picture.findings(run)
@@ -40,4 +42,17 @@ pub fn describe_picture(picture: Picture) -> Text {
   if picture.is_blank() { return "A blank page" }
   hues = picture.goals.sorted_by(goal => (-goal.base, goal.x)).map(goal => goal.hue.label)
   "A child's picture of cups. From the top: {hues.join(", ")}"
+}
+
+// Lists the pieces from the bottom up, with how far across and how far up each one is.
+pub fn describe_tower(run: Run) -> Text {
+  spots = settle(run.tower.bodies.map(body => body.piece))
+  if spots.is_empty() { return "An empty table" }
+  order = List.filled_by(spots.size, i => i).sorted_by(i => (spots[i].base, spots[i].piece.x))
+  order.map(i => describe_piece(spots[i], run.liquids.held[i])).join("; ")
+}
+
+fn describe_piece(spot: Spot, contents: Mix) -> Text {
+  place = "{spot.piece.kind.label} at {spot.piece.x}, {spot.base}"
+  if contents.hue() == :plain { place } else { "{contents.hue().label} {place}" }
 }

@@ -33,7 +33,7 @@ fn keep_painted(canvas: HTMLCanvasElement) {
 }
 
 pub view LemonControls() {
-  live status = report.status(game.bench.picture, game.bench.run)
+  live status = game.complaint else report.status(game.bench.picture, game.bench.run)
   live has_begun = game.bench.run.has_begun
 
   <section class="controls">

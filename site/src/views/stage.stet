@@ -7,6 +7,11 @@ import ../art/marks
 import ../art/scene
 import ../art/sheet
 import ../game
+import ../hand
+import ../rules/build
+import ../rules/report
+import ../rules/run { Run }
+import ./tray { PieceTools }
 
 // Fresh juice takes this long to scribble itself in.
 const scribbling_seconds = 0.5
@@ -14,14 +19,24 @@ const scribbling_seconds = 0.5
 live frame = scene.frame(game.bench.picture)
 
 pub view Stage() {
+  live description = report.describe_tower(game.bench.run)
+
   <div class="stage">
     <canvas key={game.page} aria-hidden="true" on.mount={keep_kitchen_painted(element)}></canvas>
     <canvas
       id="tower"
       role="img"
-      aria-label="Your tower"
+      aria-label={@description}
+      class.can-grab={hand.is_over_something}
+      class.grabbing={hand.carried is not none}
       on.mount={await animate(element)}
+      on.pointerdown={hand.press_table(event)}
+      on.pointermove={hand.move(event)}
+      on.pointerup={hand.release(event)}
+      on.pointercancel={hand.cancel()}
+      on.contextmenu={event.prevent_default()}
     ></canvas>
+    <PieceTools/>
   </div>
 }
 
@@ -37,9 +52,22 @@ fn animate(canvas: HTMLCanvasElement) {
   }
 }
 
+// During a drag, the tower is shown upright and as it would be if the drag ended there.
 fn draw(pen: Pen) {
+  carried = hand.carried else return draw_run(pen, game.bench.run, game.bench.selected)
+  if hand.landing is some(placed) {
+    draw_run(pen, Run(placed.stack), placed.at)
+  } else if carried.origin() is some(at) {
+    draw_run(pen, Run(build.without(game.bench.stack, at)), none)
+  } else {
+    draw_run(pen, Run(game.bench.stack), none)
+  }
+
+  marks.cargo(pen, carried)
+}
+
+fn draw_run(pen: Pen, run: Run, selected: Int?) {
   picture = game.bench.picture
-  run = game.bench.run
   marks.empty_places(pen, picture, run)
   scene.draw(pen, run, @frame.top, min(game.seconds_since_filled / scribbling_seconds, 1.0))
   marks.stickers(pen, picture, run)

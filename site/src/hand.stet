@@ -1,0 +1,118 @@
+// What the pointer is doing: carrying something, or holding the lemon. It does one thing at a time.
+import page
+import ./art/lemon
+import ./art/scene
+import ./game
+import ./rules/build { Supply }
+import ./rules/carry { Carry }
+import ./rules/pieces { Piece }
+import ./rules/vector { Vector, xy }
+
+// A press becomes a drag once it has moved this many pixels.
+const drag_distance = 4.0
+
+// `stack` is the tower as it was when the press began.
+data Grab {
+  carry: Carry,
+  stack: List<Piece>,
+  pointer_id: Int,
+  pressed_at: Vector,
+  has_moved: Bool = false,
+  is_over_table: Bool = true,
+}
+
+var grab: Grab? = none
+
+// A browser sends a click after a drag from a button, which this tells from a real click.
+pub var has_just_dragged = false
+pub var is_over_something = false
+
+// A drag is forgotten if a key or another finger changes the tower in the middle of it.
+live drag = if @grab is some(held) and held.has_moved and held.stack == game.bench.stack {
+  @grab
+} else {
+  none
+}
+
+pub live carried = @drag?.carry
+
+pub live landing = if @drag is some(held) and held.is_over_table {
+  held.carry.landing(game.bench)
+} else {
+  none
+}
+
+fn on_screen(event: PointerEvent) -> Vector { xy(event.client_x, event.client_y) }
+
+fn in_scene(event: PointerEvent) -> Vector {
+  box = page.rect("#tower") else panic("the tower's canvas is always drawn")
+  scene.frame(game.bench.picture).point_at(on_screen(event) - xy(box.x, box.y), box.width)
+}
+
+fn is_in_view(point: Vector) -> Bool {
+  frame = scene.frame(game.bench.picture)
+  point.x.abs() <= frame.width / 2.0 and -scene.table_depth <= point.y <= frame.top
+}
+
+fn can_start(event: PointerEvent) -> Bool {
+  event.button == 0 and (@grab is none or @grab?.pointer_id == event.id)
+}
+
+fn pick_up(carried: Carry, event: PointerEvent) {
+  @grab = Grab {
+    carry: carried,
+    stack: game.bench.stack,
+    pointer_id: event.id,
+    pressed_at: on_screen(event),
+  }
+
+  @has_just_dragged = false
+}
+
+pub fn press_tray(supply: Supply, event: PointerEvent) {
+  if can_start(event) { pick_up(carry.from_tray(supply, in_scene(event)), event) }
+}
+
+pub fn press_table(event: PointerEvent) {
+  if not can_start(event) { return }
+  point = in_scene(event)
+  piece = carry.piece_at(game.bench.run, point)
+  game.select(piece)
+  if piece is some(at) {
+    pick_up(carry.from_tower(game.bench.stack, at, point), event)
+  } else if lemon.is_at(game.bench.run, point) {
+    game.squeeze()
+  }
+}
+
+pub fn move(event: PointerEvent) {
+  point = in_scene(event)
+  @is_over_something =
+    carry.piece_at(game.bench.run, point) is not none or lemon.is_at(game.bench.run, point)
+  if edit @grab is some(held) and held.pointer_id == event.id {
+    held.carry.pointer = point
+    held.is_over_table = is_in_view(point)
+    if (on_screen(event) - held.pressed_at).length() >= drag_distance { held.has_moved = true }
+  }
+}
+
+// A piece that's let go away from the table goes back in the tray.
+pub fn release(event: PointerEvent) {
+  game.let_go()
+  if @grab?.pointer_id != event.id { return }
+  if copy @drag is some(held) {
+    if held.is_over_table {
+      game.place(copy @landing, held.carry.cargo is :soda)
+    } else if held.carry.origin() is some(at) {
+      game.put_back(at)
+    }
+  }
+
+  cancel()
+}
+
+pub fn cancel() {
+  game.let_go()
+  if @grab is some(held) { @has_just_dragged = held.has_moved }
+  @grab = none
+}
