@@ -82,6 +82,23 @@ button:hover:enabled { rotate: -1.5deg }
 button:disabled { opacity: 0.4 }
 button.primary { --crayon: #ff8fbf }
 
+/* Each picture is a little cup, which fills with pink when it's solved. */
+
+.album { display: flex; flex-wrap: wrap; gap: 5px }
+
+.album button {
+  width: 31px;
+  min-width: 0;
+  height: 32px;
+  min-height: 0;
+  padding: 0;
+  border-top: 1px solid #a5afc0;
+  border-radius: 2px 2px 11px 10px / 2px 2px 26px 24px;
+}
+
+.album .solved { --crayon: linear-gradient(var(--paper) 18%, #ff74b1 18%) }
+.album button[aria-current="true"] { rotate: 11deg; scale: 1.15; box-shadow: 0 0 0 3px #f58c28 }
+
 /* The table. */
 
 .stage {

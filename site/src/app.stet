@@ -1,4 +1,8 @@
+import icons { Icon }
 import widgets/tooltips
+import ./game
+import ./progress
+import ./rules/album { pages }
 import ./views/lettering { Lettering }
 import ./views/side { LemonControls, TapedPicture }
 import ./views/stage { Stage }
@@ -8,6 +12,7 @@ view Page() {
   <div class="kitchen light">
     <header>
       <h1><Lettering words="The Leaning Pink Tower"/></h1>
+      <Album/>
     </header>
     <main>
       <TapedPicture/>
@@ -17,4 +22,21 @@ view Page() {
     </main>
     <tooltips.Tooltips/>
   </div>
+}
+
+view Album() {
+  <nav class="album" aria-label="Pictures">
+    for i, picture in pages key i {
+      is_solved = progress.is_solved(picture)
+      <button
+        aria-label="{picture.title}{if is_solved { ", solved" } else { "" }}"
+        aria-current={i == game.page}
+        data-tip={picture.title}
+        class.solved={is_solved}
+        on.click={game.turn_to(i)}
+      >
+        if picture.is_blank() { <Icon name={icons.pencil}/> } else { "{i + 1}" }
+      </button>
+    }
+  </nav>
 }

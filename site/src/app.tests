@@ -1,4 +1,4 @@
-import test_tabs { BrowserTab, css, wait }
+import test_tabs { BrowserTab, css, open_blank_tab, wait }
 import ./steps { drag_in, drops_left, hold_squeeze, open_game, pixel, point, status, supply, tower }
 
 with test_tabs
@@ -105,4 +105,44 @@ test "a touch that's canceled moves nothing, and a second finger doesn't take ov
   tab.finger_up(finger: 2)
   tab.finger_up()
   expect tower(tab) == "purple cup at 100, 0"
+}
+
+test "a solved picture, its tower and the open page all outlast a reload" {
+  tab = open_game()
+  build_first_tower(tab, -44.0)
+  built = tower(tab)
+  expect not tab.is_visible("Next picture") and tab.is_visible("First Blush")
+  hold_squeeze(tab, 18s)
+  tab.click("Next picture")
+  tab.reload()
+  expect tab.texts(css("h2")) == ["Not Those Two"] and tower(tab) == "An empty table"
+  expect tab.texts(css(".album .solved")) == ["1"]
+  tab.click("First Blush, solved")
+  expect tower(tab) == built
+}
+
+test "a saved tower that can't be right is left out" {
+  tab = open_blank_tab()
+  tab.store(
+    :local,
+    "leaning-pink-tower",
+    each("nonsense", `{"towers":{"First Blush":[{"kind":"teapot","x":0}]}}`),
+  )
+  tab.visit("/")
+  expect tower(tab) == "An empty table"
+}
+
+test "soda turns the cup that it's dropped in, and can be taken out again" {
+  tab = open_game()
+  tab.click("Fizz!")
+  tab.click("Add baking soda, 1 left")
+  expect status(tab).starts_with("Soda goes in a cup")
+  drag_in(tab, "cup", 72.0, 30.0)
+  drag_in(tab, "cup", -72.0, 30.0)
+  drag_in(tab, "baking soda", 60.0, 70.0)
+  wait(1s)
+  expect tower(tab) == "purple cup at -72, 0; blue-green cup at 72, 0"
+  expect color_near(tab, 90.0, 12.0) == "blue-green" and color_near(tab, -54.0, 12.0) == "purple"
+  tab.click("No soda")
+  expect tab.is_visible("Add baking soda, 1 left")
 }

@@ -1,4 +1,5 @@
 // The picture that's up, the tower that's being built for it, and the squeeze.
+import ./progress
 import ./rules/album { pages }
 import ./rules/bench { Adjustment, Bench }
 import ./rules/body { tick }
@@ -9,8 +10,8 @@ import ./rules/stack { Placed }
 const no_room = "That won't fit there."
 const no_vessel = "Soda goes in a cup, a spoon or a teapot. Drag it to one, or pick one first."
 
-pub var page = 0
-pub var bench = Bench(pages[0], [])
+pub var page = pages.find_where(picture => progress.was_last_open(picture)) else 0
+pub var bench = bench_for(@page)
 pub var pace: Pace = 10
 pub var is_squeezing = false
 
@@ -23,6 +24,22 @@ pub var seconds_since_won = 0.0
 
 pub live is_won = @bench.picture.is_matched_by(@bench.run)
 pub live is_dry = @bench.run.liquids.lemon.volume() == 0
+
+fn bench_for(index: Int) -> Bench { Bench(pages[index], progress.tower_for(pages[index])) }
+
+pub fn turn_to(index: Int) {
+  @page = index
+  @bench = bench_for(index)
+  @complaint = none
+  retry()
+  progress.note_open(pages[index])
+}
+
+task celebrate {
+  run while @is_won
+
+  progress.note_solved(pages[@page])
+}
 
 task keep_time {
   var last_frame = await Window.next_frame(), owed = 0.0
@@ -105,6 +122,7 @@ fn after_change(was_made: Bool, excuse: Str) {
 fn tower_changed() {
   let_go()
   @complaint = none
+  progress.note_tower(pages[@page], copy @bench.stack)
 }
 
 action complain(words: Text) {

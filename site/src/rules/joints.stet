@@ -49,7 +49,12 @@ fn hanging(spot: Spot, earlier: [Spot]) -> Joint {
   spring = if spot.piece.kind == :mobile { mobile_spring } else { 0.0 }
   support = earlier.find_last_where(other => {
     other.piece.kind == :mobile and (other.piece.x - spot.piece.x).abs() == mobile_arm
-  }) else return Joint { seat: xy(F64(spot.piece.x), F64(spot.base)), spring }
+  })
+    else return Joint {
+      seat: xy(F64(spot.piece.x), F64(spot.base)),
+      is_rigid: spot.piece.kind == :pan,
+      spring,
+    }
 
   bar = earlier[support]
   Joint {

@@ -1,4 +1,5 @@
 // The things in the kitchen that a tower is made of.
+import json { Json }
 
 // Sizes are in the scene's units, and weights are in drops. A mobile's bar has no width here
 // because it hangs behind everything, and only its pans take up room.
@@ -35,6 +36,8 @@ pub data Piece {
   has_soda: Bool = false,
   hung_at: Int = 0,
 }
+
+pub Piece is Json
 
 pub fn Piece.left(self) -> Int { @x - @kind.width / 2 }
 pub fn Piece.right(self) -> Int { @x + @kind.width / 2 }

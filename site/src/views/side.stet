@@ -55,6 +55,11 @@ pub view LemonControls() {
       <button disabled={not @has_begun} on.click={game.retry()}>
         <Icon name={icons.rotate_ccw}/>"Try again"
       </button>
+      if game.is_won {
+        <button class="primary" on.click={game.turn_to(game.page + 1)}>
+          "Next picture"<Icon name={icons.arrow_right}/>
+        </button>
+      }
     </div>
   </section>
 }
