@@ -117,6 +117,7 @@ button.primary { --crayon: #ff8fbf }
 #tower.can-grab { cursor: grab }
 #tower.grabbing { cursor: grabbing }
 
+.give-up { position: absolute; top: 10px; right: 10px }
 .piece-tools { position: absolute; bottom: 3px; left: 50%; translate: -50%; display: flex; gap: 6px }
 .piece-tools button { min-width: 44px; min-height: 0; height: 32px; white-space: nowrap }
 

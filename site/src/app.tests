@@ -1,4 +1,4 @@
-import test_tabs { BrowserTab, css, open_blank_tab, wait }
+import test_tabs { BrowserTab, becomes_true, css, open_blank_tab, wait }
 import ./steps { drag_in, drops_left, hold_squeeze, open_game, pixel, point, status, supply, tower }
 
 with test_tabs
@@ -145,4 +145,23 @@ test "soda turns the cup that it's dropped in, and can be taken out again" {
   expect color_near(tab, 90.0, 12.0) == "blue-green" and color_near(tab, -54.0, 12.0) == "purple"
   tab.click("No soda")
   expect tab.is_visible("Add baking soda, 1 left")
+}
+
+test "the solution that's offered for a picture wins in a real browser" {
+  set_time_limit(240s)
+  tab = open_game()
+  tab.resize(400, 900)
+  tab.set_frame_rate(4)
+  tab.type("Drops a second", "20")
+  for _ in 0..14 {
+    tab.click("Peek")
+    tab.click("Build it for me")
+    hold_squeeze(tab, 6s)
+    expect becomes_true(20s, () => status(tab) == "Just like the picture!")
+    tab.click("Next picture")
+  }
+
+  expect tab.count(css(".album .solved")) == 14
+  expect tab.texts(css("h2")) == ["Your Own Mess"] and not tab.is_visible("Peek")
+  expect not tab.overflows_horizontally(css("html"))
 }

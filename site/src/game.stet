@@ -14,6 +14,7 @@ pub var page = pages.find_where(picture => progress.was_last_open(picture)) else
 pub var bench = bench_for(@page)
 pub var pace: Pace = 10
 pub var is_squeezing = false
+pub var is_peeking = false
 
 // This says why the last change was refused, for a few seconds.
 pub var complaint: Text? = none
@@ -30,6 +31,7 @@ fn bench_for(index: Int) -> Bench { Bench(pages[index], progress.tower_for(pages
 pub fn turn_to(index: Int) {
   @page = index
   @bench = bench_for(index)
+  @is_peeking = false
   @complaint = none
   retry()
   progress.note_open(pages[index])
@@ -112,6 +114,17 @@ pub fn undo() {
 
 pub fn clear() {
   @bench.clear()
+  tower_changed()
+}
+
+pub fn toggle_peek() {
+  @is_peeking = not @is_peeking and not @bench.picture.is_blank()
+}
+
+pub fn build_solution() {
+  @bench.build_solution()
+  @is_peeking = false
+  @seconds_since_filled = 0.0
   tower_changed()
 }
 

@@ -2,6 +2,7 @@
 import ../rules/body { Body }
 import ../rules/carry { Carry }
 import ../rules/picture { Picture }
+import ../rules/pieces { Piece }
 import ../rules/run { Run }
 import ../rules/stack { settle }
 import ../rules/vector { Pose, Vector, xy }
@@ -87,4 +88,38 @@ pub fn cargo(pen: Pen, carried: Carry) {
   :piece(piece, _) = carried.cargo else return things.soda_box(pen, carried.middle() + xy(0, 24))
   foot = carried.middle() - xy(0, F64(piece.kind.height) / 2.0)
   crayon.faintly(pen, 0.25, () => things.draw(pen, things.fresh(piece, foot)))
+}
+
+// Sketches each piece of a picture's solution, with its name.
+pub fn solution(pen: Pen, picture: Picture) {
+  for spot in settle(picture.solution) {
+    piece = spot.piece
+    if piece.kind.is_fixture() { continue }
+    edges = shapes.box(F64(piece.left()), F64(spot.base), F64(piece.right()), F64(spot.top()))
+    crayon.faintly(pen, 0.75, () => crayon.blot(pen, edges, colors.paper))
+    crayon.outline(pen, edges, colors.blue, width: 2.0, seed: piece.x)
+    crayon.posed(
+      pen,
+      Pose(xy(F64(piece.x), F64(spot.middle())), if piece.kind == :cork { 1.57 } else { 0.0 }),
+      () => {
+        crayon.write(pen, piece.kind.label, Vector {}, 9.0, colors.ink, width: 2.6)
+        if piece.has_soda {
+          crayon.write(pen, "and soda", xy(0, -15), 8.0, colors.ink, width: 2.8)
+        }
+      },
+    )
+  }
+}
+
+// On the first picture's empty table, an arrow leads up from the tray.
+pub fn first_step(pen: Pen) {
+  crayon.write(pen, "Drag a cork", xy(-160, 92), 14.0, colors.purple, width: 2.6)
+  crayon.write(pen, "up here", xy(-160, 70), 14.0, colors.purple, width: 2.6)
+  crayon.line(pen, shapes.arc(xy(-66, -50), xy(114, 76), 0.25, 0.5), colors.purple)
+  crayon.line(pen, [xy(-78, 35), xy(-65, 26), xy(-77, 16)], colors.purple)
+  crayon.faintly(
+    pen,
+    0.35,
+    () => things.draw(pen, things.fresh(Piece { kind: :cork, x: -46 }, xy(-46, 0))),
+  )
 }

@@ -37,6 +37,9 @@ pub view Stage() {
       on.contextmenu={event.prevent_default()}
     ></canvas>
     <PieceTools/>
+    if game.is_peeking {
+      <button class="give-up" on.click={game.build_solution()}>"Build it for me"</button>
+    }
   </div>
 }
 
@@ -68,9 +71,12 @@ fn draw(pen: Pen) {
 
 fn draw_run(pen: Pen, run: Run, selected: Int?) {
   picture = game.bench.picture
-  marks.empty_places(pen, picture, run)
+  if not game.is_peeking { marks.empty_places(pen, picture, run) }
   scene.draw(pen, run, @frame.top, min(game.seconds_since_filled / scribbling_seconds, 1.0))
   marks.stickers(pen, picture, run)
+  if game.is_peeking { marks.solution(pen, picture) }
+  if selected is some(at) { marks.selection(pen, run.tower.bodies[at]) }
+  if game.page == 0 and run.tower.bodies.is_empty() { marks.first_step(pen) }
   lemon.draw(pen, run, game.is_squeezing, @frame.top)
   if game.is_won { marks.confetti(pen, run.lemon_at, game.seconds_since_won) }
 }

@@ -62,6 +62,11 @@ fn paint_supply(canvas: HTMLCanvasElement, supply: Supply) {
 
 view TowerTools() {
   <div class="tools">
+    if not game.bench.picture.is_blank() {
+      <button aria-pressed={game.is_peeking} on.click={game.toggle_peek()}>
+        <Icon name={icons.eye}/>"Peek"
+      </button>
+    }
     <button disabled={not game.bench.can_undo()} on.click={game.undo()}>
       <Icon name={icons.undo_2}/>"Undo"
     </button>
