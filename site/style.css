@@ -80,7 +80,7 @@ button {
 
 button:hover:enabled { rotate: -1.5deg }
 button:disabled { opacity: 0.4 }
-button.primary { --crayon: #ff8fbf }
+button.primary { --crayon: #ffb9d7 }
 
 /* Each picture is a little cup, which fills with pink when it's solved. */
 
@@ -96,7 +96,7 @@ button.primary { --crayon: #ff8fbf }
   border-radius: 2px 2px 11px 10px / 2px 2px 26px 24px;
 }
 
-.album .solved { --crayon: linear-gradient(var(--paper) 18%, #ff74b1 18%) }
+.album .solved { --crayon: linear-gradient(var(--paper) 18%, #ff9cc7 18%) }
 .album button[aria-current="true"] { rotate: 11deg; scale: 1.15; box-shadow: 0 0 0 3px #f58c28 }
 
 /* The table. */
@@ -129,6 +129,9 @@ button.primary { --crayon: #ff8fbf }
 
 .supply {
   position: relative;
+  display: grid;
+  grid-template-columns: minmax(0, 1fr);
+  gap: 0;
   flex: 0 1 72px;
   width: 72px;
   min-width: 0;
@@ -137,13 +140,14 @@ button.primary { --crayon: #ff8fbf }
   touch-action: none;
 }
 
+.supply small { font-size: 12px; line-height: 16px; color: inherit }
 .supply:enabled { cursor: grab }
 .supply canvas { width: 100%; min-width: 0; aspect-ratio: 1; pointer-events: none }
 
 .supply b {
   position: absolute;
-  right: -6px;
-  bottom: -6px;
+  top: -7px;
+  right: -7px;
   width: 24px;
   line-height: 24px;
   color: #fff;
@@ -158,7 +162,7 @@ button.primary { --crayon: #ff8fbf }
 
 .taped {
   position: relative;
-  margin: 10px 4px 14px;
+  margin: 20px 4px 14px;
   background: #fff;
   box-shadow: 1px 4px 9px #3a2a4838;
   rotate: 2deg;
@@ -213,6 +217,8 @@ button.primary { --crayon: #ff8fbf }
   .brief { grid-template: auto 1fr / min(32%, 170px) minmax(0, 1fr); gap: 2px 14px; font-size: 14px }
   .taped { grid-row: span 2; align-self: start; margin: 4px 0 }
   .controls { gap: 4px }
+  .album { order: 1; flex: 1 0 100%; flex-wrap: nowrap; min-width: 0; padding: 8px; overflow-x: auto }
+  .album button { flex: none }
   .supply { flex-basis: 56px; width: 56px }
   #squeeze { padding: 8px 12px 4px; font-size: 22px }
 }

@@ -54,6 +54,8 @@ fn is_in_view(point: Vector) -> Bool {
   point.x.abs() <= frame.width / 2.0 and -scene.table_depth <= point.y <= frame.top
 }
 
+fn is_on_lemon(point: Vector) -> Bool { lemon.is_at(game.bench.run, game.bench.picture, point) }
+
 fn can_start(event: PointerEvent) -> Bool {
   event.button == 0 and (@grab is none or @grab?.pointer_id == event.id)
 }
@@ -80,15 +82,14 @@ pub fn press_table(event: PointerEvent) {
   game.select(piece)
   if piece is some(at) {
     pick_up(carry.from_tower(game.bench.stack, at, point), event)
-  } else if lemon.is_at(game.bench.run, point) {
+  } else if is_on_lemon(point) {
     game.squeeze()
   }
 }
 
 pub fn move(event: PointerEvent) {
   point = in_scene(event)
-  @is_over_something =
-    carry.piece_at(game.bench.run, point) is not none or lemon.is_at(game.bench.run, point)
+  @is_over_something = carry.piece_at(game.bench.run, point) is not none or is_on_lemon(point)
   if edit @grab is some(held) and held.pointer_id == event.id {
     held.carry.pointer = point
     held.is_over_table = is_in_view(point)

@@ -31,7 +31,7 @@ pub fn point(tab: BrowserTab, x: F64, y: F64) {
   tab.point_at(css("#tower"), across, down)
 }
 
-pub fn supply(name: Str) -> Text { css(".supply[data-tip='{name}']") }
+pub fn supply(name: Str) -> Text { css(".supply[aria-label^='Add {name},']") }
 
 pub fn drag_in(tab: BrowserTab, name: Str, x: F64, y: F64) {
   tab.point_at(supply(name), 25.0, 25.0)

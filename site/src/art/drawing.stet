@@ -12,7 +12,7 @@ pub fn frame(picture: Picture) -> Frame {
   across = picture.goals.map(goal => goal.x)
   (left, right) = (F64(across.min() else 0), F64(across.max() else 0))
   tallest = F64(picture.goals.map(goal => goal.base).max() else 100)
-  width = max(right - left + 150.0, (tallest + 135.0) * 4.0 / 3.0)
+  width = max(right - left + 270.0, (tallest + 135.0) * 4.0 / 3.0)
   Frame { left: (left + right - width) / 2.0, top: 0.75 * width - 25.0, width }
 }
 

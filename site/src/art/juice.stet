@@ -41,6 +41,12 @@ fn bubble(pen: Pen, at: Vector, radius: F64, color: Color) {
   crayon.dot(pen, at + xy(-0.3, 0.4), radius - 1.5, color.paler(0.85))
 }
 
+fn blob(pen: Pen, at: Vector, color: Color, seed: Int) {
+  for i in 0..4 {
+    bubble(pen, at + crayon.jitter(seed + i) * 7.0, 3.5 + F64(i), color)
+  }
+}
+
 pub fn drip(pen: Pen, drop: Drip, bodies: [Body]) {
   (at, tail) = match drop.course {
     :falling(point, velocity) => (point, velocity * -0.03)
@@ -48,9 +54,7 @@ pub fn drip(pen: Pen, drop: Drip, bodies: [Body]) {
   }
 
   color = colors.of_mix(drop.mix)
-  if drop.is_foam {
-    return bubble(pen, at, 6.5 + 2.0 * crayon.wobble(drop.mix.lemon), color)
-  }
+  if drop.is_foam { return blob(pen, at, color, drop.mix.lemon) }
 
   crayon.dot(pen, at, 4.2, color.darker(0.2))
   crayon.blot(pen, [at - xy(3.8, 0), at + xy(3.8, 0), at + tail], color)

@@ -1,21 +1,34 @@
 // The lemon, and the hand that reaches down with it.
-import ../rules/run { Run, lemon_drops }
+import ../rules/picture { Picture }
+import ../rules/pieces { Kind }
+import ../rules/run { Run, lemon_clearance, lemon_drops }
 import ../rules/vector { Pose, Vector, xy }
 import ./colors
 import ./crayon { Pen }
 import ./faces
+import ./scene
 import ./shapes
 
-// Whether a point of the scene is on the lemon, or near enough for a finger.
-pub fn is_at(run: Run, point: Vector) -> Bool { (point - run.lemon_at - xy(0, 32)).length() < 48.0 }
+// Until the squeeze begins, the lemon waits above the picture's cups, out of the builder's way.
+fn tip(run: Run, picture: Picture) -> Vector {
+  if run.has_begun { return run.lemon_at }
+  highest = picture.goals.map(goal => goal.base).max() else picture.ceiling / 2
+  xy(run.lemon_at.x, max(run.lemon_at.y, F64(highest + Kind.cup.height + lemon_clearance)))
+}
 
-pub fn draw(pen: Pen, run: Run, is_squeezed: Bool, scene_top: F64) {
+// Whether a point of the scene is on the lemon, or near enough for a finger.
+pub fn is_at(run: Run, picture: Picture, point: Vector) -> Bool {
+  (point - tip(run, picture) - xy(0, 32)).length() < 48.0
+}
+
+pub fn draw(pen: Pen, run: Run, picture: Picture, is_squeezed: Bool) {
   left = run.liquids.lemon.in_drops() / lemon_drops
   is_straining = is_squeezed and left > 0.0
   half_width =
     21.0 + 10.0 * left - (if is_straining { 2.5 + crayon.wobble(run.ticks / 5) } else { 0.0 })
-  crayon.posed(pen, Pose(run.lemon_at), () => {
-    arm(pen, scene_top - run.lemon_at.y + 10.0)
+  at = tip(run, picture)
+  crayon.posed(pen, Pose(at), () => {
+    arm(pen, scene.frame(picture).top - at.y + 10.0)
     peel = shapes.arc(xy(0, 32), xy(half_width, 28), -0.2, 0.7) + [xy(0, -1)]
     crayon.solid(
       pen,

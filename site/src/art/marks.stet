@@ -90,24 +90,15 @@ pub fn cargo(pen: Pen, carried: Carry) {
   crayon.faintly(pen, 0.25, () => things.draw(pen, things.fresh(piece, foot)))
 }
 
-// Sketches each piece of a picture's solution, with its name.
+// A ghost of each piece of a picture's solution.
 pub fn solution(pen: Pen, picture: Picture) {
   for spot in settle(picture.solution) {
     piece = spot.piece
     if piece.kind.is_fixture() { continue }
+    ghost = things.fresh(piece, xy(F64(piece.x), F64(spot.base)))
     edges = shapes.box(F64(piece.left()), F64(spot.base), F64(piece.right()), F64(spot.top()))
-    crayon.faintly(pen, 0.75, () => crayon.blot(pen, edges, colors.paper))
-    crayon.outline(pen, edges, colors.blue, width: 2.0, seed: piece.x)
-    crayon.posed(
-      pen,
-      Pose(xy(F64(piece.x), F64(spot.middle())), if piece.kind == :cork { 1.57 } else { 0.0 }),
-      () => {
-        crayon.write(pen, piece.kind.label, Vector {}, 9.0, colors.ink, width: 2.6)
-        if piece.has_soda {
-          crayon.write(pen, "and soda", xy(0, -15), 8.0, colors.ink, width: 2.8)
-        }
-      },
-    )
+    crayon.faintly(pen, 0.25, () => things.draw(pen, ghost))
+    crayon.dashes(pen, edges + edges[..1], colors.blue, width: 1.8)
   }
 }
 

@@ -7,7 +7,7 @@ import ./stack { settle }
 pub const pictures: List<Picture> = [
   drawn(
     "First Blush",
-    "Stand a cup on two corks, with one side sticking out. It will lean that way as it fills.",
+    "Lemon turns cabbage juice pink. Perch a cup off the middle of two corks, and it tips as it fills.",
     ceiling: 200,
     hues: [:pink, :pink],
     solution: [cup(48), cork(-48), cork(-44), cup(-24)],
@@ -103,7 +103,7 @@ pub const pictures: List<Picture> = [
   ),
   drawn(
     "Mermaid Tea",
-    "Two cups to turn, one spoonful of soda, and a long way to go. Soda can go in a teapot too.",
+    "One spoonful of soda has to reach two cups, a long way off. Soda can go in a teapot too.",
     ceiling: 340,
     hues: [:blue_green, :blue_green, :pink, :pink],
     solution: [

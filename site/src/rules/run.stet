@@ -13,7 +13,7 @@ import ./vessels
 pub const lemon_drops = 100
 
 // The lemon is held this far above the tallest piece.
-const lemon_clearance = 56
+pub const lemon_clearance = 56
 
 // A tower finds its lean for this many ticks before the first drop.
 const steadying_ticks = 150

@@ -77,6 +77,6 @@ fn draw_run(pen: Pen, run: Run, selected: Int?) {
   if game.is_peeking { marks.solution(pen, picture) }
   if selected is some(at) { marks.selection(pen, run.tower.bodies[at]) }
   if game.page == 0 and run.tower.bodies.is_empty() { marks.first_step(pen) }
-  lemon.draw(pen, run, game.is_squeezing, @frame.top)
+  lemon.draw(pen, run, picture, game.is_squeezing)
   if game.is_won { marks.confetti(pen, run.lemon_at, game.seconds_since_won) }
 }

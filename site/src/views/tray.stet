@@ -26,7 +26,6 @@ view SupplyButton(supply: Supply) {
   <button
     class="supply"
     aria-label="Add {supply.label()}, {@left} left"
-    data-tip={supply.label()}
     disabled={@left == 0}
     on.pointerdown={if @left > 0 { hand.press_tray(supply, event) }}
     on.pointermove={hand.move(event)}
@@ -35,18 +34,22 @@ view SupplyButton(supply: Supply) {
     on.click={if event.click_count == 0 or not hand.has_just_dragged { game.add(supply) }}
   >
     <canvas aria-hidden="true" on.mount={paint_supply(element, supply)}></canvas>
+    <small>
+      {if supply is :soda { "soda" } else { supply.label() }}
+    </small>
     <b>"{@left}"</b>
   </button>
 }
 
-fn paint_supply(canvas: HTMLCanvasElement, supply: Supply) {
-  size = if supply is :piece(kind) {
-    F64(max(kind.width, kind.height)).clamp(56.0, 150.0) * 1.25
-  } else {
-    70.0
-  }
+// How much of the scene a button's picture shows. The ruler runs off its edges.
+table icon_width(supply: Supply) -> F64 {
+  :piece(:teapot) => 140.0
+  :piece(:spoon)  => 120.0
+  else            => 76.0
+}
 
-  width = if supply == :piece(:teapot) { 150.0 } else { size }
+fn paint_supply(canvas: HTMLCanvasElement, supply: Supply) {
+  width = icon_width(supply)
   sheet.paint(canvas, Frame { left: -width / 2.0, top: width / 2.0, width }, pen => {
     :piece(kind) = supply else return things.soda_box(pen, xy(0, 0))
 
