@@ -209,6 +209,13 @@ button.primary { --crayon: #ffb9d7 }
 .afterward { display: flex; gap: 10px }
 .afterward button { flex: 1; min-height: 44px }
 
+/* The help. */
+
+dialog.help { width: min(720px, 94vw); max-width: none; color: var(--ink); background: var(--paper); border-radius: var(--wobbly) }
+.help header { display: flex; align-items: center; justify-content: space-between }
+.help li { margin-bottom: 6px }
+.help dl { display: block; columns: 270px; column-gap: 32px }
+
 @media (max-width: 860px) {
   .kitchen { padding: 8px 10px }
   h1 { font-size: 20px }

@@ -1,18 +1,21 @@
 import icons { Icon }
 import widgets/tooltips
+import ./commands
 import ./game
 import ./progress
 import ./rules/album { pages }
+import ./views/help { Help }
 import ./views/lettering { Lettering }
 import ./views/side { LemonControls, TapedPicture }
 import ./views/stage { Stage }
 import ./views/tray { Tray }
 
 view Page() {
-  <div class="kitchen light">
+  <div class="kitchen light" on.keydown={commands.press(event)}>
     <header>
       <h1><Lettering words="The Leaning Pink Tower"/></h1>
       <Album/>
+      <Help/>
     </header>
     <main>
       <TapedPicture/>

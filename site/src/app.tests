@@ -165,3 +165,54 @@ test "the solution that's offered for a picture wins in a real browser" {
   expect tab.texts(css("h2")) == ["Your Own Mess"] and not tab.is_visible("Peek")
   expect not tab.overflows_horizontally(css("html"))
 }
+
+test "the first picture can be solved with the keyboard alone" {
+  set_time_limit(120s)
+  tab = open_game()
+  for (name, keys) in [
+    ("cork", "shift+left shift+left right"),
+    ("cork", "shift+left shift+left right"),
+    ("cup", "shift+left up"),
+    ("cup", "shift+right shift+right"),
+  ] {
+    tab.press_in(supply(name), "enter")
+    for key in keys.words() { tab.press(key) }
+  }
+
+  expect tower(tab) == "cork at -44, 0; purple cup at 48, 0; cork at -44, 48; purple cup at -24, 96"
+  tab.press("s")
+  expect becomes_true(20s, () => status(tab) == "Just like the picture!")
+  tab.press("r")
+  expect drops_left(tab) == "100 drops left"
+}
+
+test "a squeeze by the space bar stops when the focus goes elsewhere" {
+  tab = open_game()
+  tab.focus(css("#squeeze"))
+  tab.key_down("space")
+  wait(1s)
+  tab.click("How to play")
+  tab.key_up("space")
+  left = drops_left(tab)
+  wait(1s)
+  expect left != "100 drops left" and drops_left(tab) == left
+}
+
+test "Escape calls a drag off, and so does putting the piece back in the middle of it" {
+  tab = open_game()
+  tab.click("Add cup, 2 left")
+  for (key, outcome) in [("escape", "purple cup at 0, 0"), ("backspace", "An empty table")] {
+    point(tab, 0.0, 30.0)
+    tab.pointer_down()
+    point(tab, 100.0, 30.0)
+    tab.press(key)
+    wait(400ms)
+    tab.pointer_up()
+    expect tower(tab) == outcome
+  }
+}
+
+test "random clicks and keys break nothing" {
+  set_time_limit(120s)
+  open_game().run_random_steps(60)
+}

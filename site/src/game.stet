@@ -90,6 +90,8 @@ pub fn retry() {
 
 pub fn select(at: Int?) { @bench.select(at) }
 
+pub fn select_next() { @bench.select_next() }
+
 pub fn add(supply: Supply) {
   after_change(@bench.add(supply), if supply is :soda { no_vessel } else { no_room })
 }

@@ -83,7 +83,16 @@ pub fn Bench.add(edit self, supply: Supply) -> Bool {
   }
 }
 
-pub type Adjustment = left | right | up | down | turn | add_soda | remove_soda
+pub type Adjustment =
+  | left
+  | right
+  | far_left
+  | far_right
+  | up
+  | down
+  | turn
+  | add_soda
+  | remove_soda
 
 // Adjusts the selected piece.
 pub fn Bench.adjust(edit self, adjustment: Adjustment) -> Bool {
@@ -92,6 +101,8 @@ pub fn Bench.adjust(edit self, adjustment: Adjustment) -> Bool {
   placed: Placed? = match adjustment {
     :left => build.slid(@stack, at, -notch)
     :right => build.slid(@stack, at, notch)
+    :far_left => build.slid(@stack, at, -6 * notch)
+    :far_right => build.slid(@stack, at, 6 * notch)
     :up => build.restacked(@stack, at, true)
     :down => build.restacked(@stack, at, false)
     :turn => build.replaced(@stack, at, Piece {

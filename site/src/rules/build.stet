@@ -98,11 +98,17 @@ pub fn added(stack: [Piece], kind: Kind, picture: Picture) -> Placed? {
   furthest = furthest_x(kind, picture)
   var choices = List<Placed>()
   for x in -furthest..=furthest by notch {
-    choice = put(stack, Piece { kind, x }, picture.ceiling)
-    if is_allowed(choice.stack, picture) { choices.push(choice) }
+    for height in [kind.height, picture.ceiling] {
+      choice = put(stack, Piece { kind, x }, height)
+      if lifts_nothing(choice) and is_allowed(choice.stack, picture) { choices.push(choice) }
+    }
   }
 
   choices.min_by(choice => (settle(choice.stack)[choice.at].base, choice.stack[choice.at].x.abs()))
+}
+
+fn lifts_nothing(placed: Placed) -> Bool {
+  settle(placed.stack).all(spot => spot.support != placed.at)
 }
 
 pub fn without(stack: [Piece], at: Int) -> List<Piece> { stack[..at] + stack[at + 1..] }

@@ -48,6 +48,7 @@ pub view LemonControls() {
         max="20"
         value={game.pace}
         on.input={game.set_pace(value)}
+        on.focus={game.select(none)}
       />
       <span>"Hard"</span>
     </label>
@@ -67,6 +68,20 @@ pub view LemonControls() {
 view SqueezeButton() {
   live drops_left = game.bench.run.liquids.lemon.volume() / parts_per_drop
 
+  var is_held_by_key = false
+
+  fn hold_by_key() {
+    @is_held_by_key = true
+    game.squeeze()
+  }
+
+  // The button also loses the focus when the lemon itself is pressed, which mustn't end that
+  // squeeze.
+  fn release_key() {
+    if @is_held_by_key { game.let_go() }
+    @is_held_by_key = false
+  }
+
   // The empty on.pointermove makes the button hear a release that happens outside it.
   <button
     id="squeeze"
@@ -77,9 +92,9 @@ view SqueezeButton() {
     on.pointerup={game.let_go()}
     on.pointercancel={game.let_go()}
     on.contextmenu={event.prevent_default()}
-    on.keydown={if event.key is " " | "Enter" and not event.repeat { game.squeeze() }}
-    on.keyup={if event.key is " " | "Enter" { game.let_go() }}
-    on.keydown.tab={game.let_go()}
+    on.keydown={if event.key is " " | "Enter" and not event.repeat { hold_by_key() }}
+    on.keyup={if event.key is " " | "Enter" { release_key() }}
+    on.blur={release_key()}
   >
     <Lettering words={if game.is_dry { "All squeezed" } else { "Hold to squeeze" }}/>
     <small>"{@drops_left.with_noun("drop", "drops")} left"</small>
