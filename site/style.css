@@ -39,7 +39,7 @@ body {
   display: flex;
   flex-wrap: wrap;
   align-items: center;
-  gap: 6px 14px;
+  gap: 4px 10px;
   margin-bottom: 10px;
 }
 

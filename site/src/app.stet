@@ -4,6 +4,7 @@ import ./commands
 import ./game
 import ./progress
 import ./rules/album { pages }
+import ./sound
 import ./views/help { Help }
 import ./views/lettering { Lettering }
 import ./views/side { LemonControls, TapedPicture }
@@ -11,10 +12,26 @@ import ./views/stage { Stage }
 import ./views/tray { Tray }
 
 view Page() {
-  <div class="kitchen light" on.keydown={commands.press(event)}>
+  <div
+    class="kitchen light"
+    on.pointerdown={if not event.touch { sound.wake() }}
+    on.pointerup={sound.wake()}
+    on.keyup={sound.wake()}
+    on.keydown={commands.press(event)}
+  >
     <header>
       <h1><Lettering words="The Leaning Pink Tower"/></h1>
       <Album/>
+      <button
+        class="icon"
+        aria-label={if progress.is_muted { "Turn sound on" } else { "Turn sound off" }}
+        on.click={
+          progress.toggle_sound()
+          sound.wake()
+        }
+      >
+        <Icon name={if progress.is_muted { icons.volume_x } else { icons.volume_2 }}/>
+      </button>
       <Help/>
     </header>
     <main>

@@ -216,3 +216,10 @@ test "random clicks and keys break nothing" {
   set_time_limit(120s)
   open_game().run_random_steps(60)
 }
+
+test "sound stays off once it's turned off" {
+  tab = open_game()
+  tab.click("Turn sound off")
+  tab.reload()
+  expect tab.is_visible("Turn sound on")
+}

@@ -9,11 +9,16 @@ data Progress {
   last_open: Text = "",
   solved: List<Text> = [],
   towers: Map<Text, List<Piece>> = Map(),
+  is_muted: Bool = false,
 }
 
 Progress is Json
 
 live saved = storage.slot("leaning-pink-tower", Progress {})
+
+pub live is_muted = @saved.value.is_muted
+
+pub fn toggle_sound() { @saved.change(it => it.is_muted = not it.is_muted) }
 
 pub fn was_last_open(picture: Picture) -> Bool { @saved.value.last_open == picture.title }
 pub fn is_solved(picture: Picture) -> Bool { @saved.value.solved.has(picture.title) }
