@@ -37,7 +37,6 @@ body {
 
 .kitchen > header {
   display: flex;
-  flex-wrap: wrap;
   align-items: center;
   gap: 4px 10px;
   margin-bottom: 10px;
@@ -51,7 +50,7 @@ main {
 
 /* Crayon lettering and buttons. */
 
-h1 { margin: 0 auto 0 0; font-size: 30px; color: var(--purple) }
+h1 { flex: 1; min-width: 0; margin: 0; font-size: 30px; color: var(--purple) }
 h1 path:nth-child(n + 13):nth-child(-n + 16) { stroke: var(--pink) }
 h1 path:nth-child(n + 17) { stroke: var(--blue-green) }
 h2 { margin: 0; font-size: 24px; color: var(--purple) }
@@ -80,11 +79,12 @@ button {
 
 button:hover:enabled { rotate: -1.5deg }
 button:disabled { opacity: 0.4 }
+button[aria-pressed="true"] { --crayon: #a9d4f5 }
 button.primary { --crayon: #ffb9d7 }
 
 /* Each picture is a little cup, which fills with pink when it's solved. */
 
-.album { display: flex; flex-wrap: wrap; gap: 5px }
+.album { display: flex; gap: 5px }
 
 .album button {
   width: 31px;
@@ -216,15 +216,21 @@ dialog.help { width: min(720px, 94vw); max-width: none; color: var(--ink); backg
 .help li { margin-bottom: 6px }
 .help dl { display: block; columns: 270px; column-gap: 32px }
 
+@media (min-width: 861px) and (max-height: 740px) {
+  .taped { justify-self: center; width: 72%; margin-block: 12px 8px }
+}
+
 @media (max-width: 860px) {
   .kitchen { padding: 8px 10px }
+  .kitchen > header { flex-wrap: wrap }
+  .stage { justify-self: center; width: min(100%, (100dvh - 90px) * 4 / 3) }
   h1 { font-size: 20px }
   h2 { font-size: 19px }
   main { grid-template: "brief" "stage" "tray" "controls" / minmax(0, 1fr); gap: 8px }
   .brief { grid-template: auto 1fr / min(32%, 170px) minmax(0, 1fr); gap: 2px 14px; font-size: 14px }
   .taped { grid-row: span 2; align-self: start; margin: 4px 0 }
   .controls { gap: 4px }
-  .album { order: 1; flex: 1 0 100%; flex-wrap: nowrap; min-width: 0; padding: 8px; overflow-x: auto }
+  .album { order: 1; flex: 1 0 100%; min-width: 0; padding: 8px; overflow-x: auto }
   .album button { flex: none }
   .supply { flex-basis: 56px; width: 56px }
   #squeeze { padding: 8px 12px 4px; font-size: 22px }

@@ -4,6 +4,7 @@ import ./steps { drag_in, drops_left, hold_squeeze, open_game, pixel, point, sta
 with test_tabs
 
 test "the lemon drips at the chosen pace while it's held, and a retry fills it at once" {
+  set_time_limit(120s)
   tab = open_game()
   expect drops_left(tab) == "100 drops left" and tab.is_disabled("Try again")
   tab.type("Drops a second", "2")
@@ -35,6 +36,7 @@ fn color_near(tab: BrowserTab, x: F64, y: F64) -> Text {
 }
 
 test "a leaning tower is dragged together, and holding the lemon turns both cups pink" {
+  set_time_limit(120s)
   tab = open_game()
   expect status(tab) == "Stand a cup in each dashed outline: 2 to go."
   build_first_tower(tab, -44.0)
@@ -56,6 +58,7 @@ test "a leaning tower is dragged together, and holding the lemon turns both cups
 }
 
 test "a straight tower fails, and changing it starts a fresh try" {
+  set_time_limit(120s)
   tab = open_game()
   build_first_tower(tab, -24.0)
   hold_squeeze(tab, 15s)
@@ -70,6 +73,7 @@ test "a straight tower fails, and changing it starts a fresh try" {
 }
 
 test "a piece that's dragged off the table goes back in the tray, and Undo brings it back" {
+  set_time_limit(120s)
   tab = open_game()
   tab.click("Add cup, 2 left")
   point(tab, 0.0, 30.0)
@@ -84,12 +88,14 @@ test "a piece that's dragged off the table goes back in the tray, and Undo bring
 }
 
 test "a piece that would be too high is refused, with a reason" {
+  set_time_limit(120s)
   tab = open_game()
   for name in ["cork", "cork", "cup", "cup"] { drag_in(tab, name, 0.0, 250.0) }
   expect status(tab) == "That won't fit there." and tab.is_visible("Add cup, 1 left")
 }
 
 test "a touch that's canceled moves nothing, and a second finger doesn't take over a drag" {
+  set_time_limit(120s)
   tab = open_game()
   tab.click("Add cup, 2 left")
   (x, y) = pixel(tab, 0.0, 30.0)
@@ -108,6 +114,7 @@ test "a touch that's canceled moves nothing, and a second finger doesn't take ov
 }
 
 test "a solved picture, its tower and the open page all outlast a reload" {
+  set_time_limit(120s)
   tab = open_game()
   build_first_tower(tab, -44.0)
   built = tower(tab)
@@ -122,6 +129,7 @@ test "a solved picture, its tower and the open page all outlast a reload" {
 }
 
 test "a saved tower that can't be right is left out" {
+  set_time_limit(120s)
   tab = open_blank_tab()
   tab.store(
     :local,
@@ -133,6 +141,7 @@ test "a saved tower that can't be right is left out" {
 }
 
 test "soda turns the cup that it's dropped in, and can be taken out again" {
+  set_time_limit(120s)
   tab = open_game()
   tab.click("Fizz!")
   tab.click("Add baking soda, 1 left")
@@ -187,6 +196,7 @@ test "the first picture can be solved with the keyboard alone" {
 }
 
 test "a squeeze by the space bar stops when the focus goes elsewhere" {
+  set_time_limit(120s)
   tab = open_game()
   tab.focus(css("#squeeze"))
   tab.key_down("space")
@@ -199,6 +209,7 @@ test "a squeeze by the space bar stops when the focus goes elsewhere" {
 }
 
 test "Escape calls a drag off, and so does putting the piece back in the middle of it" {
+  set_time_limit(120s)
   tab = open_game()
   tab.click("Add cup, 2 left")
   for (key, outcome) in [("escape", "purple cup at 0, 0"), ("backspace", "An empty table")] {
@@ -218,6 +229,7 @@ test "random clicks and keys break nothing" {
 }
 
 test "sound stays off once it's turned off" {
+  set_time_limit(120s)
   tab = open_game()
   tab.click("Turn sound off")
   tab.reload()

@@ -46,7 +46,7 @@ fn grass(pen: Pen, paper: Frame) {
 
 // A cup that's in the air gets a wobbly squiggle to stand on.
 fn stilts(pen: Pen, goal: Goal, picture: Picture) {
-  under = picture.goals.filter(other => other.base < goal.base and (other.x - goal.x).abs() < 44)
+  under = picture.goals.filter(other => other.base < goal.base and (other.x - goal.x).abs() < 52)
   ground = under.map(other => other.base + 60).max() else 0
   squiggle = List.filled_by((goal.base - ground) / 3 + 1, i => {
     xy(F64(goal.x) + 9.0 * (0.7 * F64(i)).sin(), F64(ground + 3 * i) + 5.0 * (0.7 * F64(i)).cos())

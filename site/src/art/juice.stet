@@ -16,12 +16,8 @@ pub fn fill(pen: Pen, pose: Pose, inside: [Vector], depth: F64, mix: Mix) {
   color = colors.of_mix(mix)
   seed = 13 * (mix.volume() / 2000)
   crayon.blot(pen, wet, color.paler(0.4))
+  crayon.scribble(pen, wet, color.paler(0.2), gap: 3.2, slant: -0.5, seed: seed)
   crayon.scribble(pen, wet, color, gap: 2.8, slant: 0.2, seed: seed)
-  crayon.faintly(
-    pen,
-    0.5,
-    () => crayon.scribble(pen, wet, color, gap: 3.2, slant: -0.5, seed: seed),
-  )
 }
 
 // Heaps bubbles on a liquid, between two heights of its vessel.

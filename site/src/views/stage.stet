@@ -71,10 +71,9 @@ fn draw(pen: Pen) {
 
 fn draw_run(pen: Pen, run: Run, selected: Int?) {
   picture = game.bench.picture
-  if not game.is_peeking { marks.empty_places(pen, picture, run) }
+  if game.is_peeking { marks.solution(pen, picture) } else { marks.empty_places(pen, picture, run) }
   scene.draw(pen, run, @frame.top, min(game.seconds_since_filled / scribbling_seconds, 1.0))
   marks.stickers(pen, picture, run)
-  if game.is_peeking { marks.solution(pen, picture) }
   if selected is some(at) { marks.selection(pen, run.tower.bodies[at]) }
   if game.page == 0 and run.tower.bodies.is_empty() { marks.first_step(pen) }
   lemon.draw(pen, run, picture, game.is_squeezing)

@@ -57,7 +57,7 @@ fn paint_supply(canvas: HTMLCanvasElement, supply: Supply) {
     pose = Pose.pinned(
       xy(0, F64(kind.height) / 2.0),
       xy(0, 0),
-      if kind.width > 100 { 0.78 } else { 0.0 },
+      if kind.width > 100 { -0.78 } else { 0.0 },
     )
     things.draw(pen, things.Thing { ..things.fresh(Piece { kind, x: 0 }, xy(0, 0)), pose })
   })
