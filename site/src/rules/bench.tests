@@ -26,7 +26,7 @@ test "a saved tower that isn't allowed is left out" {
 
 type Move = add(Supply) | adjust(Adjustment) | next | put_back | undo | clear | solve | squeeze
 
-test "whatever a player does, the tower is allowed and is the one being tried" (
+test "whatever a player does, the tower is allowed, is the one being tried, and comes to rest" (
   page: u8,
   moves: List<Move>,
 ) {
@@ -47,4 +47,7 @@ test "whatever a player does, the tower is allowed and is the one being tried" (
     expect bench.run.tower.bodies.map(body => body.piece) == bench.stack
     expect bench.selected_piece()?.kind.is_fixture() != true
   }
+
+  for _ in 0..2400 { bench.step(20) }
+  expect bench.run.is_over()
 }

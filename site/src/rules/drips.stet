@@ -21,6 +21,13 @@ pub fn next(drip: Drip, bodies: [Body]) -> Fate {
   }
 }
 
+pub fn miss_everything(drip: Drip, bodies: [Body]) -> Fate {
+  match drip.course {
+    :falling(at, velocity) => fall(at, speed_up(velocity), [])
+    :trickling(piece, at) => drop_from(bodies[piece], at)
+  }
+}
+
 fn speed_up(velocity: Vector) -> Vector {
   xy(velocity.x, max(velocity.y - gravity * tick, -fastest_fall))
 }

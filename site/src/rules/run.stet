@@ -22,6 +22,10 @@ const steadying_ticks = 150
 const shortest_wait = 45
 const longest_wait = 300
 
+// Two cups that lean lip to lip could pass a few drops back and forth for ever. So this many ticks
+// after the lemon runs dry, whatever is still on its way misses, and falls to the table.
+const longest_pour = 720
+
 // Liquid heaps up this many drops above a brim before it breaks over, and then it drags as many
 // again along with it. That's why a cup pours in gulps, and nods.
 const gulp = 3.0
@@ -42,6 +46,7 @@ pub type Run {
   top_cup: Int?,
   // This is how much of the next drop has gathered on the lemon. The first one comes at once.
   gathered: F64 = 1.0,
+  dry_ticks: Int = 0,
   quiet_ticks: Int = 0,
 }
 
@@ -84,6 +89,7 @@ pub fn Run.step(edit self, pace: Pace) {
   @squeeze(pace)
   for piece in 0..@tower.bodies.size { @pour(piece) }
   @move_drips()
+  if @liquids.lemon.volume() == 0 { @dry_ticks += 1 }
   @quiet_ticks = if @liquids.have_landed() { @quiet_ticks + 1 } else { 0 }
 }
 
@@ -141,11 +147,18 @@ fn Run.pour(edit self, piece: Int) {
 
 fn Run.move_drips(edit self) {
   for i in reverse 0..@liquids.drips.size {
-    match drips.next(@liquids.drips[i], @tower.bodies) {
+    drip = @liquids.drips[i]
+    fate = if @dry_ticks < longest_pour {
+      drips.next(drip, @tower.bodies)
+    } else {
+      drips.miss_everything(drip, @tower.bodies)
+    }
+
+    match fate {
       :goes_on(course) => @liquids.steer(i, course)
       :lands_in(piece) => {
         edit brim = @brims[piece]
-        brim.foam = foam.after_drop(brim.foam, @liquids.held[piece], @liquids.drips[i].mix)
+        brim.foam = foam.after_drop(brim.foam, @liquids.held[piece], drip.mix)
         @liquids.land_in(i, piece)
       }
       :lands_on_table(x) => @liquids.land_on_table(i, x)

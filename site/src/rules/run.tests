@@ -76,6 +76,13 @@ test "a drop that runs off a ruler doesn't climb back by way of an overhanging t
   expect run.is_over()
 }
 
+test "two cups that lean lip to lip don't pour into each other for ever" {
+  var run =
+    Run([at(:cup, 64), Piece { ..at(:cup, 8), has_soda: true }, at(:cup, -140), at(:cup, -88)])
+  for _ in 0..1800 { run.step(20) }
+  expect run.is_over()
+}
+
 type Notch = Int where -25 <= it <= 25
 data Toss { kind: Kind, notch: Notch, is_turned: Bool, has_soda: Bool }
 type Jumble = List<Toss> where it.size <= 14
