@@ -58,9 +58,11 @@ fn tick_or_cross(pen: Pen, at: Vector, is_right: Bool) {
   }
 }
 
+pub const confetti_seconds = 3.0
+
 // Stars burst from the lemon for a few seconds after a win.
 pub fn confetti(pen: Pen, from: Vector, seconds: F64) {
-  if seconds > 3.0 { return }
+  if seconds >= confetti_seconds { return }
   for i in 0..36 {
     velocity = xy(0, 90) + crayon.jitter(i) * 230.0
     at = from + velocity * seconds - xy(0, 190.0 * seconds * seconds)

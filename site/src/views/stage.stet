@@ -9,6 +9,7 @@ import ../art/sheet
 import ../game
 import ../hand
 import ../rules/build
+import ../rules/carry { Carry }
 import ../rules/report
 import ../rules/run { Run }
 import ./tray { PieceTools }
@@ -48,9 +49,41 @@ fn keep_kitchen_painted(canvas: HTMLCanvasElement) {
   ResizeObserver(_ => sheet.paint(canvas, @frame, pen => kitchen.draw(pen, @frame))).observe(canvas)
 }
 
+// All that the drawing of the tower depends on.
+data Shown {
+  page: Int,
+  run: Run,
+  selected: Int?,
+  carried: Carry?,
+  is_peeking: Bool,
+  is_squeezing: Bool,
+  inked: F64,
+  confetti_age: F64,
+}
+
+live inked = min(game.seconds_since_filled / scribbling_seconds, 1.0)
+
+live shown = Shown {
+  page: game.page,
+  run: game.bench.run,
+  selected: game.bench.selected,
+  carried: hand.carried,
+  is_peeking: game.is_peeking,
+  is_squeezing: game.is_squeezing,
+  inked: @inked,
+  confetti_age: min(game.seconds_since_won, marks.confetti_seconds),
+}
+
+// A tower that's standing still isn't drawn again, which spares the battery.
 fn animate(canvas: HTMLCanvasElement) {
+  var painted: Shown? = none, painted_width = 0
   loop {
-    sheet.paint(canvas, @frame, pen => draw(pen))
+    if painted != @shown or painted_width != canvas.client_width {
+      sheet.paint(canvas, @frame, pen => draw(pen))
+      painted = @shown
+      painted_width = canvas.client_width
+    }
+
     _ = await Window.next_frame()
   }
 }
@@ -72,7 +105,7 @@ fn draw(pen: Pen) {
 fn draw_run(pen: Pen, run: Run, selected: Int?) {
   picture = game.bench.picture
   if game.is_peeking { marks.solution(pen, picture) } else { marks.empty_places(pen, picture, run) }
-  scene.draw(pen, run, @frame.top, min(game.seconds_since_filled / scribbling_seconds, 1.0))
+  scene.draw(pen, run, @frame.top, @inked)
   marks.stickers(pen, picture, run)
   if selected is some(at) { marks.selection(pen, run.tower.bodies[at]) }
   if game.page == 0 and run.tower.bodies.is_empty() { marks.first_step(pen) }
