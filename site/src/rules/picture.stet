@@ -44,7 +44,7 @@ spec fn Goal.is_met_by(self, spot: Spot) -> Bool {
 pub type Finding = missing | fell | holds(Hue)
 
 pub fn Picture.findings(self, run: Run) -> List<Finding> {
-  spots = settle(run.tower.bodies.map(body => body.piece))
+  spots = run.spots()
   @goals.map(goal => finding(goal.cup_among(spots), run))
 }
 
@@ -63,7 +63,33 @@ pub fn Picture.is_matched_by(self, run: Run) -> Bool {
     run.liquids.lemon.volume() == 0 and run.liquids.drips.is_empty()
   }
 
-  not @is_blank()
-    and run.is_over()
-    and @findings(run) == @goals.map(goal => Finding.holds(goal.hue))
+  claim if result {
+    every goal in @goals { goal.has_a_true_cup(run) }
+  }
+
+  if @is_blank() or not run.is_over() { return false }
+  @goals.all(goal => goal.is_reached(run))
+}
+
+fn Goal.is_reached(self, run: Run) -> Bool {
+  claim if result { @has_a_true_cup(run) }
+
+  cup = @cup_among(run.spots()) else return false
+  is_right = finding(cup, run) == :holds(@hue)
+  prove if is_right { @is_true_cup(run, cup) }
+  is_right
+}
+
+spec fn Goal.has_a_true_cup(self, run: Run) -> Bool {
+  any i in 0..run.tower.bodies.size { @is_true_cup(run, i) }
+}
+
+// The piece is a cup in the goal's column, it's still standing, and its mix really is that color.
+spec fn Goal.is_true_cup(self, run: Run, i: Int) -> Bool {
+  body = run.tower.bodies.get(i) else return false
+  contents = run.liquids.held.get(i) else return false
+  body.piece.kind == Kind.cup
+    and @x - leeway <= body.piece.x <= @x + leeway
+    and body.footing is :standing
+    and contents.hue() == @hue
 }

@@ -70,6 +70,14 @@ fn highest_cup(spots: [Spot]) -> Int? {
   cups.max_by(i => (spots[i].base, -spots[i].piece.x))
 }
 
+// Where each piece was built.
+pub fn Run.spots(self) -> List<Spot> {
+  claim result.size == @tower.bodies.size
+  claim every i in 0..result.size { result[i].piece == @tower.bodies[i].piece }
+
+  settle(@tower.bodies.map(body => body.piece))
+}
+
 // Advances by one tick.
 pub fn Run.step(edit self, pace: Pace) {
   claim @liquids.whole == old @liquids.whole
