@@ -235,3 +235,16 @@ test "sound stays off once it's turned off" {
   tab.reload()
   expect tab.is_visible("Turn sound on")
 }
+
+test "a finger whose button vanishes under it doesn't stop the next one from dragging" {
+  set_time_limit(120s)
+  tab = open_game()
+  tab.finger_down(supply("cork"), 20.0, 20.0)
+  tab.press_in("Not Those Two", "enter")
+  tab.finger_up()
+  (x, y) = pixel(tab, 100.0, 30.0)
+  tab.finger_down(supply("cup"), 20.0, 20.0, finger: 2)
+  tab.finger_move(css("#tower"), x, y, finger: 2)
+  tab.finger_up(finger: 2)
+  expect tower(tab) == "purple cup at 100, 0"
+}

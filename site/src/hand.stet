@@ -11,9 +11,10 @@ import ./rules/vector { Vector, xy }
 // A press becomes a drag once it has moved this many pixels.
 const drag_distance = 4.0
 
-// `stack` is the tower as it was when the press began.
+// `page_number` and `stack` are as they were when the press began.
 data Grab {
   carry: Carry,
+  page_number: Int,
   stack: List<Piece>,
   pointer_id: Int,
   pressed_at: Vector,
@@ -28,11 +29,8 @@ pub var has_just_dragged = false
 pub var is_over_something = false
 
 // A drag is forgotten if a key or another finger changes the tower in the middle of it.
-live drag = if @grab is some(held) and held.has_moved and held.stack == game.bench.stack {
-  @grab
-} else {
-  none
-}
+live is_holding = @grab is some(held) and held.page_number == game.page and held.stack == game.bench.stack
+live drag = if @is_holding and @grab?.has_moved == true { @grab } else { none }
 
 pub live carried = @drag?.carry
 
@@ -57,12 +55,13 @@ fn is_in_view(point: Vector) -> Bool {
 fn is_on_lemon(point: Vector) -> Bool { lemon.is_at(game.bench.run, game.bench.picture, point) }
 
 fn can_start(event: PointerEvent) -> Bool {
-  event.button == 0 and (@grab is none or @grab?.pointer_id == event.id)
+  event.button == 0 and (not @is_holding or @grab?.pointer_id == event.id)
 }
 
 fn pick_up(carried: Carry, event: PointerEvent) {
   @grab = Grab {
     carry: carried,
+    page_number: game.page,
     stack: game.bench.stack,
     pointer_id: event.id,
     pressed_at: on_screen(event),
