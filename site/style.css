@@ -232,6 +232,9 @@ dialog.help { width: min(720px, 94vw); max-width: none; color: var(--ink); backg
   .controls { gap: 4px }
   .album { order: 1; flex: 1 0 100%; min-width: 0; padding: 8px; overflow-x: auto }
   .album button { flex: none }
-  .supply { flex-basis: 56px; width: 56px }
+  .supply { flex-basis: 56px; width: 56px; padding-inline: 1px }
+  .supply small { font-size: 11px }
+  .piece-tools { bottom: 0; gap: 4px }
+  .piece-tools button { height: 28px; padding-inline: 8px; font-size: 13px }
   #squeeze { padding: 8px 12px 4px; font-size: 22px }
 }

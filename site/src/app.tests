@@ -248,3 +248,15 @@ test "a finger whose button vanishes under it doesn't stop the next one from dra
   tab.finger_up(finger: 2)
   expect tower(tab) == "purple cup at 100, 0"
 }
+
+test "all of a piece's tools fit on a phone" {
+  set_time_limit(120s)
+  tab = open_game()
+  tab.resize(360, 740)
+  tab.click("Your Own Mess")
+  tab.click(supply("teapot"))
+  tab.click(supply("baking soda"))
+  expect tab.count(css(".piece-tools button")) == 5
+  expect tab.bounding_box(css(".piece-tools")).width < tab.bounding_box(css(".stage")).width
+  expect not tab.overflows_horizontally(css("html"))
+}

@@ -29,7 +29,9 @@ pub var has_just_dragged = false
 pub var is_over_something = false
 
 // A drag is forgotten if a key or another finger changes the tower in the middle of it.
-live is_holding = @grab is some(held) and held.page_number == game.page and held.stack == game.bench.stack
+live is_holding =
+  @grab is some(held) and held.page_number == game.page and held.stack == game.bench.stack
+
 live drag = if @is_holding and @grab?.has_moved == true { @grab } else { none }
 
 pub live carried = @drag?.carry

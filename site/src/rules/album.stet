@@ -7,7 +7,7 @@ import ./stack { settle }
 pub const pictures: List<Picture> = [
   drawn(
     "First Blush",
-    "Lemon turns cabbage juice pink. Perch a cup off the middle of two corks, and it tips as it fills.",
+    "Lemon turns cabbage juice pink. Stack both corks, and perch a cup off-center so that it tips as it fills.",
     ceiling: 200,
     hues: [:pink, :pink],
     solution: [cup(48), cork(-48), cork(-44), cup(-24)],

@@ -92,7 +92,7 @@ pub view PieceTools() {
         <Icon name={icons.arrow_right}/>
       </button>
       if piece.kind.can_turn() {
-        <button on.click={game.adjust(:turn)}>"Turn around"</button>
+        <button on.click={game.adjust(:turn)}>"Turn"</button>
       }
       if piece.has_soda {
         <button on.click={game.adjust(:remove_soda)}>"No soda"</button>
