@@ -25,10 +25,14 @@ fn build_first_tower(tab: BrowserTab, cork_x: F64) {
   drag_in(tab, "cup", 48.0, 30.0)
 }
 
-// Names the color of a patch of the canvas. It takes several pixels, since wax is speckled.
 fn color_near(tab: BrowserTab, x: F64, y: F64) -> Text {
   (across, down) = pixel(tab, x, y)
-  specks = List.filled_by(6, i => tab.color_at(css("#tower"), across + F64(i), down + F64(i % 3)))
+  color_of_patch(tab, css("#tower"), across, down)
+}
+
+// Names the color of a patch of a canvas. It takes several pixels, since wax is speckled.
+fn color_of_patch(tab: BrowserTab, canvas: Str, across: F64, down: F64) -> Text {
+  specks = List.filled_by(6, i => tab.color_at(canvas, across + F64(i), down + F64(i % 3)))
   color = specks.min_by(speck => speck.r + speck.g + speck.b) else panic("there are six")
   if color.r > color.b + 40 and color.b > color.g + 30 { return "pink" }
   if color.b > color.r + 25 and color.r > color.g + 25 { return "purple" }
@@ -259,4 +263,36 @@ test "all of a piece's tools fit on a phone" {
   expect tab.count(css(".piece-tools button")) == 5
   expect tab.bounding_box(css(".piece-tools")).width < tab.bounding_box(css(".stage")).width
   expect not tab.overflows_horizontally(css("html"))
+}
+
+test "the child's picture, and the star on a cup, show the colors that are wanted" {
+  set_time_limit(120s)
+  tab = open_game()
+  tab.click("Fizz!")
+  wait(1s)
+
+  // These are the foreheads of three cups in a row, and of one more on the middle one.
+  patches = [(102.0, 188.0), (158.0, 190.0), (218.0, 192.0), (166.0, 141.0)]
+  drawn = patches.map(patch => color_of_patch(tab, css(".taped canvas"), patch.0, patch.1))
+  expect drawn == ["blue-green", "purple", "blue-green", "pink"]
+  drag_in(tab, "cup", 72.0, 30.0)
+  drag_in(tab, "cup", 180.0, 30.0)
+  wait(1s)
+  expect color_near(tab, 70.0, 48.0) == "blue-green" and color_near(tab, 178.0, 48.0) == "none"
+}
+
+test "a teapot misses its cup once it's turned around" {
+  set_time_limit(120s)
+  tab = open_game()
+  tab.click("Short and Stout")
+  tab.click("Peek")
+  tab.click("Build it for me")
+  tab.press("n")
+  tab.click("Turn")
+  tab.type("Drops a second", "20")
+  hold_squeeze(tab, 6s)
+  expect becomes_true(
+    20s,
+    () => status(tab) == "Not quite: 2 of 3 right. A cup that should be pink is purple.",
+  )
 }
