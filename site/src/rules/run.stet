@@ -18,9 +18,13 @@ pub const lemon_clearance = 56
 // A tower finds its lean for this many ticks before the first drop.
 const steadying_ticks = 150
 
-// Once the last drop has landed, a run waits for the tower to be still, for this many ticks.
+// Once nothing is dripping, falling or about to pour, a run waits for the tower to be still, for
+// this many ticks. A piece that rattles against another never is.
 const shortest_wait = 45
 const longest_wait = 300
+
+// A tower has to be still for this many ticks in a row, since a swing pauses at each end.
+const longest_pause = 6
 
 // Two cups that lean lip to lip could pass a few drops back and forth for ever. So this many ticks
 // after the lemon runs dry, whatever is still on its way misses, and falls to the table.
@@ -36,6 +40,11 @@ pub type Pace = Int where 0 <= it <= 20
 // What's going on at the top of a piece. Drops that could go either way take turns.
 pub data Brim { is_pouring: Bool = false, foam: F64 = 0.0, next_side: F64 = 1.0 }
 
+fn Brim.breaks_over(self, body: Body, drops: F64) -> Bool {
+  room = vessels.room(body)
+  drops > (if @is_pouring { max(room - gulp, 0.0) } else { room + min(gulp, room) })
+}
+
 pub type Run {
   pub readonly tower: Tower,
   pub readonly liquids: Liquids,
@@ -48,6 +57,7 @@ pub type Run {
   gathered: F64 = 1.0,
   dry_ticks: Int = 0,
   quiet_ticks: Int = 0,
+  still_ticks: Int = 0,
 }
 
 pub fn Run.new(stack: [Piece]) -> Run {
@@ -91,6 +101,12 @@ pub fn Run.step(edit self, pace: Pace) {
     @has_begun = true
   }
 
+  @advance(pace)
+}
+
+fn Run.advance(edit self, pace: Pace) {
+  claim @liquids.whole == old @liquids.whole
+
   @ticks += 1
   @tower.sway(@liquids.loads())
   @aim_lemon()
@@ -98,14 +114,59 @@ pub fn Run.step(edit self, pace: Pace) {
   for piece in 0..@tower.bodies.size { @pour(piece) }
   @move_drips()
   if @liquids.lemon.volume() == 0 { @dry_ticks += 1 }
-  @quiet_ticks = if @liquids.have_landed() { @quiet_ticks + 1 } else { 0 }
+  @quiet_ticks = if @is_quiet() { @quiet_ticks + 1 } else { 0 }
+  @still_ticks = if @quiet_ticks > 0 and @tower.is_still() { @still_ticks + 1 } else { 0 }
 }
 
 pub fn Run.is_over(self) -> Bool {
   claim if result { @liquids.have_landed() }
 
-  @liquids.have_landed()
-    and @quiet_ticks >= (if @tower.is_still() { shortest_wait } else { longest_wait })
+  // The scene doesn't freeze with a piece in the air, or with one that's due to pour.
+  claim if result { @tower.is_all_at_rest() }
+  claim if result {
+    every piece in 0..@tower.bodies.size { @keeps_its_liquid(piece) }
+  }
+
+  // Whatever the rule for pouring is, liquid is only left in a sponge or a vessel that's standing.
+  claim if result {
+    every piece in 0..@tower.bodies.size { @is_dry_or_can_hold(piece) }
+  }
+
+  wait = if @still_ticks >= longest_pause { shortest_wait } else { longest_wait }
+  @quiet_ticks >= wait and @is_quiet()
+}
+
+spec fn Run.keeps_its_liquid(self, piece: Int) -> Bool {
+  @is_about_to_pour(piece) returns _ and not @is_about_to_pour(piece)
+}
+
+spec fn Run.is_dry_or_can_hold(self, piece: Int) -> Bool {
+  body = @tower.bodies.get(piece) else return false
+  contents = @liquids.held.get(piece) else return false
+  contents.volume() == 0
+    or body.piece.kind is :sponge
+    or (body.piece.kind is :cup | :spoon | :teapot and body.footing is :standing)
+}
+
+fn Run.is_quiet(self) -> Bool {
+  claim if result { @liquids.have_landed() and @tower.is_all_at_rest() }
+  claim if result {
+    every piece in 0..@tower.bodies.size { @keeps_its_liquid(piece) and @is_dry_or_can_hold(piece) }
+  }
+
+  if not @liquids.have_landed() or @tower.is_falling() { return false }
+  for piece in 0..@tower.bodies.size {
+    if @is_about_to_pour(piece) { return false }
+  }
+
+  true
+}
+
+fn Run.is_about_to_pour(self, piece: Int) -> Bool {
+  claim result or @is_dry_or_can_hold(piece)
+
+  (body, brim, drops) = (@tower.bodies[piece], @brims[piece], @liquids.held[piece].in_drops())
+  brim.breaks_over(body, drops) or foam.runs_over(brim.foam, body, drops)
 }
 
 fn Run.steady(edit self) {
@@ -136,10 +197,8 @@ fn Run.pour(edit self, piece: Int) {
   if @ticks % 2 == 1 { return }
   body = @tower.bodies[piece]
   drops = @liquids.held[piece].in_drops()
-  room = vessels.room(body)
   edit brim = @brims[piece]
-  limit = if brim.is_pouring { max(room - gulp, 0.0) } else { room + min(gulp, room) }
-  brim.is_pouring = drops > limit
+  brim.is_pouring = brim.breaks_over(body, drops)
   if foam.runs_over(brim.foam, body, drops) {
     @liquids.spill(piece, foam.way_out(body, piece, brim.next_side), is_foam: true)
     brim.foam = foam.after_blob(brim.foam)

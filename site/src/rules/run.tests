@@ -83,6 +83,25 @@ test "two cups that lean lip to lip don't pour into each other for ever" {
   expect run.is_over()
 }
 
+// Whether nothing would fall or drip if a try that's over went on for two more seconds.
+fn Run.would_stay_put(self) -> Bool {
+  var later = copy self
+  for _ in 0..120 { later.advance(0) }
+  later.liquids == @liquids
+    and later.tower.bodies.map(body => body.footing) == @tower.bodies.map(body => body.footing)
+}
+
+test "a cup that falls after the last drop has landed is emptied before the try ends" {
+  run = play([at(:jar, -116), at(:jar, -112), at(:cup, -144), at(:cup, -124), at(:cup, -12)], 20)
+  expect run.tower.bodies[3].footing == :fallen and run.drops(3) == 0.0
+  expect run.would_stay_put()
+}
+
+test "a try doesn't end at the top of a nod, with another gulp to come" {
+  expect play([at(:cup, 44), at(:cork, -56), at(:cup, -16)], 20).would_stay_put()
+  expect play([at(:cup, 52), at(:cork, -44), at(:cork, -32), at(:cup, -40)], 20).would_stay_put()
+}
+
 type Notch = Int where -25 <= it <= 25
 data Toss { kind: Kind, notch: Notch, is_turned: Bool, has_soda: Bool }
 type Jumble = List<Toss> where it.size <= 14
@@ -106,5 +125,7 @@ test "on any heap of things, every drop comes to rest where liquid can stay" (he
   for i, piece in stack {
     expect run.drops(i) <= vessels.capacity(piece.kind) + gulp
     expect run.drops(i) == 0.0 or piece.kind.is_vessel() or piece.kind == :sponge
+    expect run.drops(i) == 0.0 or run.tower.bodies[i].is_standing() or piece.kind == :sponge
+    expect run.drops(i) <= vessels.room(run.tower.bodies[i]) + gulp
   }
 }

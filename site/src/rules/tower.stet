@@ -122,4 +122,26 @@ fn Tower.turn(edit self, i: Int) {
   body.pose = Pose.pinned(body.joint.pin, under.to_scene(body.joint.seat), angle)
 }
 
-pub fn Tower.is_still(self) -> Bool { @bodies.all(body => body.spin.abs() < 0.1) }
+// Whether a piece is in the air, or will be on the next tick.
+pub fn Tower.is_falling(self) -> Bool {
+  claim result or @is_all_at_rest()
+
+  @bodies.any(body => body.footing is :tumbling(_) or (body.is_standing() and @loses_footing(body)))
+}
+
+// Each piece has either reached the table, or hangs, or is on something that's standing too.
+pub spec fn Tower.is_all_at_rest(self) -> Bool {
+  every body in @bodies {
+    body.footing is :fallen or (body.footing is :standing and @has_a_firm_footing(body))
+  }
+}
+
+spec fn Tower.has_a_firm_footing(self, body: Body) -> Bool {
+  if body.piece.kind is :mobile | :pan { return true }
+  support = body.joint.support else return true
+  under = @bodies.get(support) else return false
+  under.footing is :standing
+    and not (under.pose.angle.abs() > slipping_slope or body.pose.angle.abs() > toppling_lean)
+}
+
+pub fn Tower.is_still(self) -> Bool { @bodies.all(body => body.spin.abs() < 0.01) }
