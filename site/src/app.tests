@@ -1,5 +1,8 @@
 import test_tabs { BrowserTab, becomes_true, css, open_blank_tab, wait }
-import ./steps { drag_in, drops_left, hold_squeeze, open_game, pixel, point, status, supply, tower }
+import ./steps {
+  color_near, color_of_patch, drag_in, drops_left, hold_squeeze, open_game, pixel, point, status,
+  supply, tower,
+}
 
 with test_tabs
 
@@ -23,20 +26,6 @@ fn build_first_tower(tab: BrowserTab, cork_x: F64) {
   drag_in(tab, "cork", cork_x, 150.0)
   drag_in(tab, "cup", -24.0, 150.0)
   drag_in(tab, "cup", 48.0, 30.0)
-}
-
-fn color_near(tab: BrowserTab, x: F64, y: F64) -> Text {
-  (across, down) = pixel(tab, x, y)
-  color_of_patch(tab, css("#tower"), across, down)
-}
-
-// Names the color of a patch of a canvas. It takes several pixels, since wax is speckled.
-fn color_of_patch(tab: BrowserTab, canvas: Str, across: F64, down: F64) -> Text {
-  specks = List.filled_by(6, i => tab.color_at(canvas, across + F64(i), down + F64(i % 3)))
-  color = specks.min_by(speck => speck.r + speck.g + speck.b) else panic("there are six")
-  if color.r > color.b + 40 and color.b > color.g + 30 { return "pink" }
-  if color.b > color.r + 25 and color.r > color.g + 25 { return "purple" }
-  if color.g > color.r + 70 { "blue-green" } else { "none" }
 }
 
 test "a leaning tower is dragged together, and holding the lemon turns both cups pink" {

@@ -19,10 +19,12 @@ pub fn hold_squeeze(tab: BrowserTab, time: Duration) {
   tab.pointer_up()
 }
 
-// The pixel for a point of a small picture's scene, which is 506 across with the table 56 up.
-pub fn pixel(tab: BrowserTab, x: F64, y: F64) -> (F64, F64) {
+const small_scene = 506.0
+
+// The pixel for a point of a scene that's `width` across, with the table 56 up.
+pub fn pixel(tab: BrowserTab, x: F64, y: F64, width: F64 = small_scene) -> (F64, F64) {
   box = tab.bounding_box(css("#tower"))
-  scale = box.width / 506.0
+  scale = box.width / width
   (box.width / 2.0 + x * scale, box.height - (y + 56.0) * scale)
 }
 
@@ -38,4 +40,19 @@ pub fn drag_in(tab: BrowserTab, name: Str, x: F64, y: F64) {
   tab.pointer_down()
   point(tab, x, y)
   tab.pointer_up()
+}
+
+pub fn color_near(tab: BrowserTab, x: F64, y: F64, width: F64 = small_scene) -> Text {
+  (across, down) = pixel(tab, x, y, width: width)
+  color_of_patch(tab, css("#tower"), across, down)
+}
+
+// Names the color of a patch of a canvas. It takes several pixels, since wax is speckled.
+pub fn color_of_patch(tab: BrowserTab, canvas: Str, across: F64, down: F64) -> Text {
+  specks = List.filled_by(6, i => tab.color_at(canvas, across + F64(i), down + F64(i % 3)))
+  color = specks.min_by(speck => speck.r + speck.g + speck.b) else panic("there are six")
+  if color.r > color.b + 40 and color.b > color.g + 30 { return "pink" }
+  if color.b > color.r + 25 and color.r > color.g + 25 { return "purple" }
+  if min(color.r, color.g) > color.b + 100 { return "yellow" }
+  if color.g > color.r + 70 { "blue-green" } else { "none" }
 }

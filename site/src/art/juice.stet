@@ -11,6 +11,9 @@ import ./shapes
 // surface stays level however the vessel leans, and the scribble is redone as liquid comes and
 // goes.
 pub fn fill(pen: Pen, pose: Pose, inside: [Vector], depth: F64, mix: Mix) {
+  claim before crayon.blot(_, _, wax) { is_a_shade_of(wax, colors.of_mix(mix)) }
+  claim before crayon.scribble(_, _, wax) { is_a_shade_of(wax, colors.of_mix(mix)) }
+
   if mix.volume() == 0 { return }
   wet = shapes.below(inside.map(point => pose.to_scene(point)), pose.to_scene(xy(0, depth)).y)
   color = colors.of_mix(mix)
@@ -22,6 +25,8 @@ pub fn fill(pen: Pen, pose: Pose, inside: [Vector], depth: F64, mix: Mix) {
 
 // Heaps bubbles on a liquid, between two heights of its vessel.
 pub fn foam(pen: Pen, pose: Pose, half_width: F64, bottom: F64, top: F64, mix: Mix) {
+  claim before crayon.dot(_, _, _, wax) { is_a_shade_of(wax, colors.of_mix(mix)) }
+
   rows = ((top - bottom) / 8.0).ceil().to_int_clamped(0, 9)
   columns = (half_width / 5.0).to_int_clamped(2, 8)
   for i in 0..rows * columns {
@@ -44,6 +49,9 @@ fn blob(pen: Pen, at: Vector, color: Color, seed: Int) {
 }
 
 pub fn drip(pen: Pen, drop: Drip, bodies: [Body]) {
+  claim before crayon.dot(_, _, _, wax) { is_a_shade_of(wax, colors.of_mix(drop.mix)) }
+  claim before crayon.blot(_, _, wax) { is_a_shade_of(wax, colors.of_mix(drop.mix)) }
+
   (at, tail) = match drop.course {
     :falling(point, velocity) => (point, velocity * -0.03)
     :trickling(piece, point) => (bodies[piece].pose.to_scene(point + xy(0, 1.5)), Vector {})
@@ -58,6 +66,9 @@ pub fn drip(pen: Pen, drop: Drip, bodies: [Body]) {
 }
 
 pub fn puddle(pen: Pen, spill: Puddle) {
+  claim before crayon.blot(_, _, wax) { is_a_shade_of(wax, colors.of_mix(spill.mix)) }
+  claim before crayon.scribble(_, _, wax) { is_a_shade_of(wax, colors.of_mix(spill.mix)) }
+
   size = spill.mix.in_drops().sqrt()
   radii = xy(5.0 + 8.0 * size, 2.0 + 1.3 * size)
   round = shapes.oval(xy(spill.x, -0.7 * radii.y), radii)
@@ -65,4 +76,11 @@ pub fn puddle(pen: Pen, spill: Puddle) {
   color = colors.of_mix(spill.mix)
   crayon.blot(pen, edge, color.paler(0.35))
   crayon.scribble(pen, edge, color, gap: 2.4, slant: 0.08)
+}
+
+// Liquid is drawn in its own color, with paler washes of that under it and a darker rim.
+spec fn is_a_shade_of(wax: Color, color: Color) -> Bool {
+  identical(wax, color)
+    or identical(wax, color.darker(0.2))
+    or any share: F64 { 0.0 < share < 0.9 and identical(wax, color.paler(share)) }
 }

@@ -36,6 +36,9 @@ pub fn fresh(piece: Piece, foot: Vector) -> Thing {
 }
 
 pub fn draw(pen: Pen, thing: Thing) {
+  claim before juice.fill(_, _, _, _, mix) { mix == thing.contents }
+  claim before juice.foam(_, _, _, _, _, mix) { mix == thing.contents }
+
   seed = thing.piece.x
   match thing.piece.kind {
     :cup => liquid(pen, thing, cup_shape, 0.0, 26.0)

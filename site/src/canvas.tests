@@ -1,0 +1,85 @@
+// Reads the canvas back, to see that liquid is drawn in its own color wherever it is.
+import json
+import test_tabs { BrowserTab, open_blank_tab, wait }
+import ./rules/pieces { Kind, Piece }
+import ./steps { color_near, hold_squeeze, status }
+
+with test_tabs
+
+fn at(kind: Kind, x: Int) -> Piece { Piece { kind, x } }
+fn with_soda(kind: Kind, x: Int) -> Piece { Piece { kind, x, has_soda: true } }
+
+// Opens the blank page with a tower on it, ready to be squeezed hard.
+fn open_mess(take stack: List<Piece>) -> BrowserTab {
+  tab = open_blank_tab()
+  saved = `{"last_open":"Your Own Mess","towers":{"Your Own Mess":` + json.encode(stack) + `}}`
+  tab.store(:local, "leaning-pink-tower", saved)
+  tab.visit("/")
+  tab.set_frame_rate(5)
+  tab.type("Drops a second", "20")
+  wait(1s)
+  tab
+}
+
+fn squeeze_dry(tab: BrowserTab) {
+  hold_squeeze(tab, 13s)
+  expect status(tab) == "What a lovely mess."
+}
+
+fn color(tab: BrowserTab, x: F64, y: F64) -> Text { color_near(tab, x, y, width: 760.0) }
+
+// The outer cups lean so far that they spill by themselves, and the lemon fills the middle one.
+const three_spills: List<Piece> = [
+  at(:cork, -200), at(:cup, -160), at(:cork, 0), at(:cork, 0), at(:cup, 0), at(:cork, 200),
+  with_soda(:cup, 240),
+]
+
+test "each puddle is the color of what was spilled there" {
+  set_time_limit(120s)
+  tab = open_mess(three_spills)
+  places = [-94.0, 10.0, 306.0]
+  expect places.map(x => color(tab, x, -4.0)) == ["none", "none", "none"]
+  squeeze_dry(tab)
+  expect places.map(x => color(tab, x, -4.0)) == ["purple", "pink", "blue-green"]
+}
+
+test "a drop in the air is the color of where it came from" {
+  set_time_limit(120s)
+  tab = open_mess(three_spills)
+  places = [(-103.0, 44.0), (-3.0, 190.0), (300.0, 34.0)]
+  expect places.map(((x, y)) => color(tab, x, y)) == ["none", "none", "none"]
+  hold_squeeze(tab, 400ms)
+  expect places.map(((x, y)) => color(tab, x, y)) == ["purple", "yellow", "blue-green"]
+}
+
+test "lemon that meets no juice makes a yellow puddle" {
+  set_time_limit(120s)
+  tab = open_mess([])
+  expect color(tab, 0.0, -8.0) == "none"
+  squeeze_dry(tab)
+  expect color(tab, 0.0, -8.0) == "yellow"
+}
+
+test "foam is blue-green, and its puddles stay so after their cup has turned pink" {
+  set_time_limit(120s)
+  tab = open_mess([with_soda(:cup, 0)])
+  expect color(tab, 0.0, 66.0) == "none"
+  hold_squeeze(tab, 800ms)
+  expect color(tab, 0.0, 66.0) == "blue-green"
+  squeeze_dry(tab)
+  expect [-66.0, 66.0].map(x => color(tab, x, -6.0)) == ["blue-green", "blue-green"]
+  expect color(tab, 18.0, 12.0) == "pink"
+}
+
+test "a teapot and a sponge show the color of what's in them" {
+  set_time_limit(120s)
+  tab = open_mess([
+    at(:teapot, -300), with_soda(:teapot, -200), at(:sponge, 0), at(:cork, 0), at(:cup, 0),
+  ])
+
+  // This patch of the sponge is between two of its holes.
+  expect color(tab, 5.0, 7.0) == "yellow"
+  squeeze_dry(tab)
+  expect [-280.0, -180.0].map(x => color(tab, x, 12.0)) == ["purple", "blue-green"]
+  expect color(tab, 5.0, 7.0) == "pink"
+}
