@@ -17,6 +17,8 @@ table grip_and_spring(kind: Kind) -> (F64, F64) {
 const mobile_spring = 12000.0
 
 pub fn joint_for(spot: Spot, earlier: [Spot]) -> Joint {
+  claim if result.support is some(under) { 0 <= under < earlier.size }
+
   foot = xy(F64(spot.piece.x), F64(spot.base))
   if spot.piece.kind.hangs() { return hanging(spot, earlier) }
   support = spot.support else return Joint { seat: foot, is_rigid: true }

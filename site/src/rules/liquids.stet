@@ -104,11 +104,7 @@ pub fn Liquids.have_landed(self) -> Bool {
 pub data Load { piece: Int, parts: Int, at: Vector? = none }
 
 pub fn Liquids.loads(self) -> List<Load> {
-  // Each piece bears exactly the liquid that's in it or running over it.
-  claim every piece in 0..@held.size {
-    result.sum(load => load.parts_on(piece))
-      == @held[piece].volume() + @drips.sum(drip => drip.parts_on(piece))
-  }
+  claim @weigh_as(result)
 
   var loads = List<Load>()
   for piece, contents in @held { loads.push(Load { piece, parts: contents.volume() }) }
@@ -121,10 +117,24 @@ pub fn Liquids.loads(self) -> List<Load> {
   loads
 }
 
-spec fn Load.parts_on(self, piece: Int) -> Int {
+// The loads on each piece are exactly the liquid that's in it or running over it.
+pub spec fn Liquids.weigh_as(self, loads: [Load]) -> Bool {
+  every piece in 0..@held.size { loads.sum(load => load.parts_on(piece)) == @parts_on(piece) }
+}
+
+spec fn Liquids.parts_on(self, piece: Int) -> Int {
+  inside = @held.get(piece) else return 0
+  inside.juice + inside.lemon + inside.soda + @drips.sum(drip => drip.parts_on(piece))
+}
+
+pub spec fn Load.parts_on(self, piece: Int) -> Int {
   if @piece == piece { @parts } else { 0 }
 }
 
 spec fn Drip.parts_on(self, piece: Int) -> Int {
-  if @course is :trickling(under, _) and under == piece { @mix.volume() } else { 0 }
+  if @course is :trickling(under, _) and under == piece {
+    @mix.juice + @mix.lemon + @mix.soda
+  } else {
+    0
+  }
 }

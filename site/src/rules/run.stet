@@ -92,6 +92,10 @@ pub fn Run.spots(self) -> List<Spot> {
 pub fn Run.step(edit self, pace: Pace) {
   claim @liquids.whole == old @liquids.whole
 
+  // The tower feels all the liquid where it is now, and none moves without the tower swaying.
+  claim before Tower.sway(_, loads, _) { (old @liquids).weigh_as(loads) }
+  claim identical(@liquids, old @liquids) or Tower.sway called
+
   if @is_over() { return }
   if not @has_begun {
     if pace == 0 { return @steady() }

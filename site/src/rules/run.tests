@@ -1,3 +1,5 @@
+import ./album { pictures }
+import ./bumps { stop_at_bumps }
 import ./mix { Hue }
 import ./pieces { Kind }
 
@@ -81,6 +83,54 @@ test "two cups that lean lip to lip don't pour into each other for ever" {
     Run([at(:cup, 64), Piece { ..at(:cup, 8), has_soda: true }, at(:cup, -140), at(:cup, -88)])
   for _ in 0..1800 { run.step(20) }
   expect run.is_over()
+}
+
+test "lemon that only runs over a ruler weighs its end down" {
+  stack = [at(:cork, -100), at(:ruler, -100)]
+  var run = Run(stack)
+  for _ in 0..240 { run.step(20) }
+  expect run.liquids.held.all(mix => mix.volume() == 0)
+  expect run.tower.bodies[1].pose.angle < -0.01
+  expect play(stack, 20).tower.bodies[1].pose.angle.abs() < 0.002
+}
+
+fn Run.carries(self, joint: Int, piece: Int) -> Bool {
+  body = @tower.bodies[piece]
+  piece == joint
+    or (body.is_standing() and body.joint.support is some(under) and @carries(joint, under))
+}
+
+// A plain model of what turns a joint: each weight that's over it, times how far out that is.
+fn Run.torque_on(self, joint: Int) -> F64 {
+  pivot = @tower.bodies[joint].pivot().x
+  var torque = 0.0
+  for piece, body in @tower.bodies {
+    if not @carries(joint, piece) { continue }
+    inside = body.pose.to_scene(vessels.liquid_center(body, @drops(piece)))
+    torque += body.kind().weight * (pivot - body.center().x) + @drops(piece) * (pivot - inside.x)
+    for drip in @liquids.drips {
+      if drip.course is :trickling(under, point) and under == piece {
+        torque += drip.mix.in_drops() * (pivot - body.pose.to_scene(point).x)
+      }
+    }
+  }
+
+  torque
+}
+
+test "on every tick of each solution, each joint feels every weight where it is" {
+  var run = Run(each(pictures).solution)
+  run.step(20)
+  while not run.is_over() {
+    var expected = copy run.tower.bodies
+    for joint, edit body in expected {
+      if not body.joint.is_rigid { body.twist(run.torque_on(joint)) }
+    }
+
+    stop_at_bumps(edit expected)
+    run.step(20)
+    for joint, body in run.tower.bodies { expect body.spin.is_near(expected[joint].spin, 1e-9) }
+  }
 }
 
 // Whether nothing would fall or drip if a try that's over went on for two more seconds.

@@ -18,14 +18,15 @@ const steadied_lean = 0.6
 
 // Each body comes after the one that supports it.
 pub type Tower { pub readonly bodies: List<Body> }
+  claim every i, body in @bodies {
+    if body.joint.support is some(support) { 0 <= support < i }
+  }
 
-// All that a joint carries. `moment` is the sum of each weight times its position.
-data Burden { weight: F64 = 0.0, moment: Vector = Vector {} }
+// All that a joint carries. The liquid is in whole parts, so that it adds up exactly, and the
+// pieces are in drops. `moment` is the sum of each weight times its position.
+data Burden { liquid: Int = 0, pieces: F64 = 0.0, moment: Vector = Vector {} }
 
-fn Burden.add(edit self, weight: F64, at: Vector) {
-  @weight += weight
-  @moment += at * weight
-}
+fn Burden.weight(self) -> F64 { @pieces + F64(@liquid) / parts_per_drop }
 
 pub fn Tower.new(stack: [Piece], loads: [Load]) -> Tower {
   spots = settle(stack)
@@ -45,12 +46,12 @@ fn Tower.bed_in(edit self, loads: [Load]) {
   burdens = @burdens(loads)
   for i, burden in burdens {
     edit body = @bodies[i]
-    top_heaviness = burden.moment.y - burden.weight * body.pivot().y
+    top_heaviness = burden.moment.y - burden.weight() * body.pivot().y
     if not body.kind().hangs() { body.joint.spring += top_heaviness }
 
     // A pan has no spring, and it's gravity that swings it back.
     body.joint.inertia = if body.kind() == :pan {
-      burden.weight * body.joint.pin.y
+      burden.weight() * body.joint.pin.y
     } else {
       body.joint.spring
     }
@@ -58,20 +59,35 @@ fn Tower.bed_in(edit self, loads: [Load]) {
 }
 
 fn Tower.burdens(self, loads: [Load]) -> List<Burden> {
+  claim result.size == @bodies.size
+  claim every joint in 0..@bodies.size { result[joint].liquid == @liquid_over(joint, loads) }
+
   var burdens = List.filled(@bodies.size, Burden {})
-  for load in loads {
+  for done, load in loads {
+    invariant burdens.size == @bodies.size
+    invariant every joint in 0..@bodies.size {
+      burdens[joint].liquid == loads[..done].sum(earlier => earlier.parts_on(joint))
+    }
+
     body = @bodies[load.piece]
     drops = F64(load.parts) / parts_per_drop
-    burdens[load.piece].add(
-      drops,
-      body.pose.to_scene(load.at else vessels.liquid_center(body, drops)),
-    )
+    at = body.pose.to_scene(load.at else vessels.liquid_center(body, drops))
+    burdens[load.piece].liquid += load.parts
+    burdens[load.piece].moment += at * drops
   }
 
   for i, body in reverse @bodies {
-    burdens[i].add(body.kind().weight, body.center())
+    invariant burdens.size == @bodies.size
+    invariant every joint in 0..@bodies.size {
+      burdens[joint].liquid
+        == loads.sum(load => load.parts_on(joint)) + @passed_down(joint, i, loads)
+    }
+
+    burdens[i].pieces += body.kind().weight
+    burdens[i].moment += body.center() * body.kind().weight
     if body.is_standing() and body.joint.support is some(support) {
-      burdens[support].weight += burdens[i].weight
+      burdens[support].liquid += burdens[i].liquid
+      burdens[support].pieces += burdens[i].pieces
       burdens[support].moment += burdens[i].moment
     }
   }
@@ -79,16 +95,32 @@ fn Tower.burdens(self, loads: [Load]) -> List<Burden> {
   burdens
 }
 
+// The liquid on a piece, and on everything that stands on it or hangs from it.
+spec fn Tower.liquid_over(self, joint: Int, loads: [Load]) -> Int {
+  loads.sum(load => load.parts_on(joint)) + @passed_down(joint, 0, loads)
+}
+
+// The liquid that a piece bears by way of the pieces from `first` on.
+spec fn Tower.passed_down(self, joint: Int, first: Int, loads: [Load]) -> Int {
+  decreases max(@bodies.size - first, 0)
+
+  body = @bodies.get(first) else return 0
+  rest = @passed_down(joint, first + 1, loads)
+  if body.footing is not :standing or body.joint.support != joint { return rest }
+  rest + loads.sum(load => load.parts_on(first)) + @passed_down(first, first + 1, loads)
+}
+
 // Lets the tower sway for one tick. Nothing falls while it's steadied.
 pub fn Tower.sway(edit self, loads: [Load], is_steadied: Bool = false) {
-  burdens = @burdens(loads)
-  for i, burden in burdens {
-    edit body = @bodies[i]
-    if body.joint.is_rigid or not body.is_standing() { continue }
-    body.twist(burden.weight * body.pivot().x - burden.moment.x)
-    if is_steadied and body.pose.angle * body.spin.sign() > steadied_lean { body.spin = 0.0 }
+  // Each joint is turned by exactly the liquid that's over it.
+  claim before Tower.bear(_, joint, burden, _) {
+    burden.liquid == (old self).liquid_over(joint, loads)
   }
 
+  claim Tower.bear.calls.size == (old @bodies).size
+
+  burdens = @burdens(loads)
+  for joint in 0..burdens.size { @bear(joint, burdens[joint], is_steadied) }
   stop_at_bumps(edit @bodies)
   for i in 0..@bodies.size {
     match copy @bodies[i].footing {
@@ -98,6 +130,13 @@ pub fn Tower.sway(edit self, loads: [Load], is_steadied: Bool = false) {
       :fallen => {}
     }
   }
+}
+
+fn Tower.bear(edit self, joint: Int, burden: Burden, is_steadied: Bool) {
+  edit body = @bodies[joint]
+  if body.joint.is_rigid or not body.is_standing() { return }
+  body.twist(burden.weight() * body.pivot().x - burden.moment.x)
+  if is_steadied and body.pose.angle * body.spin.sign() > steadied_lean { body.spin = 0.0 }
 }
 
 fn Tower.loses_footing(self, body: Body) -> Bool {
