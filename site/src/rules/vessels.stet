@@ -73,6 +73,11 @@ pub fn is_leaning(body: Body) -> Bool { body.pose.angle.abs() >= pouring_lean }
 
 // The way that a drop leaves a piece. If the piece is upright, it goes over `either_side`, 1 or -1.
 pub fn way_out(body: Body, piece: Int, either_side: F64) -> Course {
+  // An upright cup can't pour. What runs over starts down its own side.
+  claim if body.piece.kind is :cup and body.pose.angle.abs() < 0.05 {
+    result is :trickling(under, at) and under == piece and at.y < F64(Kind.cup.height)
+  }
+
   side = if is_leaning(body) { -body.pose.angle.sign() } else { either_side }
   facing = body.piece.facing()
   match body.kind() {
