@@ -31,10 +31,9 @@ pub fn empty_places(pen: Pen, picture: Picture, run: Run) {
 // Each cup that's in its place wears a sticker of the color that it should end up. When the try is
 // over, the sticker gets a tick or a cross.
 pub fn stickers(pen: Pen, picture: Picture, run: Run) {
-  spots = run.spots()
   for i, finding in picture.findings(run) {
     goal = picture.goals[i]
-    cup = goal.cup_among(spots) else continue
+    cup = goal.cup_among(run.spots) else continue
     at = run.tower.bodies[cup].pose.to_scene(xy(0, 47))
     color = colors.of_hue(goal.hue)
     if run.is_over() {

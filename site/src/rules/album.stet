@@ -151,6 +151,19 @@ const blank_page = Picture {
 
 pub const pages: List<Picture> = pictures + [blank_page]
 
+const crowded_count: Int = pictures.count(is_crowded)
+
+// Each picture's cups are far enough apart for `no_cup_counts_twice` to apply.
+claim crowded_count == 0
+
+fn is_crowded(picture: Picture) -> Bool {
+  for i, goal in picture.goals {
+    if picture.goals[..i].any(other => not goal.is_clear_of(other)) { return true }
+  }
+
+  false
+}
+
 // A picture of a solution's cups, whose colors are listed in the order that they're stacked.
 fn drawn(
   title: Str,

@@ -40,6 +40,10 @@ pub data Body {
   footing: Footing = :standing,
 }
 
+pub spec fn have_same_pieces(a: [Body], b: [Body]) -> Bool {
+  a.size == b.size and every i in 0..a.size { a[i].piece == b[i].piece }
+}
+
 pub fn Body.kind(self) -> Kind { @piece.kind }
 pub fn Body.half_width(self) -> F64 { F64(@piece.kind.width) / 2.0 }
 pub fn Body.height(self) -> F64 { F64(@piece.kind.height) }

@@ -44,8 +44,7 @@ spec fn Goal.is_met_by(self, spot: Spot) -> Bool {
 pub type Finding = missing | fell | holds(Hue)
 
 pub fn Picture.findings(self, run: Run) -> List<Finding> {
-  spots = run.spots()
-  @goals.map(goal => finding(goal.cup_among(spots), run))
+  @goals.map(goal => finding(goal.cup_among(run.spots), run))
 }
 
 fn finding(cup: Int?, run: Run) -> Finding {
@@ -67,16 +66,24 @@ pub fn Picture.is_matched_by(self, run: Run) -> Bool {
     every goal in @goals { goal.has_a_true_cup(run) }
   }
 
+  // And nobody who has matched the picture is told that they haven't.
+  claim if not result and not @goals.is_empty() and run.is_over() {
+    any goal in @goals { not goal.has_a_true_cup(run) }
+  }
+
   if @is_blank() or not run.is_over() { return false }
   @goals.all(goal => goal.is_reached(run))
 }
 
 fn Goal.is_reached(self, run: Run) -> Bool {
-  claim if result { @has_a_true_cup(run) }
+  claim result == @has_a_true_cup(run)
 
-  cup = @cup_among(run.spots()) else return false
+  cup = @cup_among(run.spots) else return false
   is_right = finding(cup, run) == :holds(@hue)
-  prove if is_right { @is_true_cup(run, cup) }
+  prove is_right == @is_true_cup(run, cup)
+
+  // There isn't room for a second cup in one place.
+  prove every i, spot in run.spots { i == cup or not @is_met_by(spot) }
   is_right
 }
 
@@ -84,12 +91,23 @@ spec fn Goal.has_a_true_cup(self, run: Run) -> Bool {
   any i in 0..run.tower.bodies.size { @is_true_cup(run, i) }
 }
 
-// The piece is a cup in the goal's column, it's still standing, and its mix really is that color.
+// The piece is a cup that was built in the goal's place, it's still standing, and its mix really is
+// that color.
 spec fn Goal.is_true_cup(self, run: Run, i: Int) -> Bool {
   body = run.tower.bodies.get(i) else return false
   contents = run.liquids.held.get(i) else return false
+  spot = run.spots.get(i) else return false
   body.piece.kind == Kind.cup
     and @x - leeway <= body.piece.x <= @x + leeway
+    and @base - leeway <= spot.base <= @base + leeway
     and body.footing is :standing
     and contents.hue() == @hue
+}
+
+pub fn Goal.is_clear_of(self, other: Goal) -> Bool {
+  max((@x - other.x).abs(), (@base - other.base).abs()) > 2 * leeway
+}
+
+pub proof fn no_cup_counts_twice(a: Goal, b: Goal, run: Run, cup: Int) {
+  claim if a.is_clear_of(b) { not (a.is_true_cup(run, cup) and b.is_true_cup(run, cup)) }
 }

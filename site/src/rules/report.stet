@@ -46,7 +46,7 @@ pub fn describe_picture(picture: Picture) -> Text {
 
 // Lists the pieces from the bottom up, with how far across and how far up each one is.
 pub fn describe_tower(run: Run) -> Text {
-  spots = run.spots()
+  spots = run.spots
   if spots.is_empty() { return "An empty table" }
   order = List.filled_by(spots.size, i => i).sorted_by(i => (spots[i].base, spots[i].piece.x))
   order.map(i => describe_piece(spots[i], run.liquids.held[i])).join("; ")

@@ -5,7 +5,7 @@ import ./foam
 import ./liquids { Liquids }
 import ./mix { drops_of }
 import ./pieces { Piece }
-import ./stack { Spot, settle }
+import ./stack { Spot, is_settled, settle }
 import ./tower { Tower }
 import ./vector { Vector, xy }
 import ./vessels
@@ -46,6 +46,8 @@ fn Brim.breaks_over(self, body: Body, drops: F64) -> Bool {
 }
 
 pub type Run {
+  // This is where each piece was built.
+  pub readonly spots: List<Spot>,
   pub readonly tower: Tower,
   pub readonly liquids: Liquids,
   pub readonly lemon_at: Vector,
@@ -59,6 +61,9 @@ pub type Run {
   quiet_ticks: Int = 0,
   still_ticks: Int = 0,
 }
+  claim is_settled(@spots)
+  claim @tower.bodies.size == @spots.size
+  claim every i in 0..@spots.size { @tower.bodies[i].piece == @spots[i].piece }
 
 pub fn Run.new(stack: [Piece]) -> Run {
   spots = settle(stack)
@@ -66,6 +71,7 @@ pub fn Run.new(stack: [Piece]) -> Run {
   top_cup = highest_cup(spots)
   tallest = spots.filter(spot => not spot.piece.kind.hangs()).map(spot => spot.top()).max() else 0
   Run {
+    spots,
     tower: Tower(stack, liquids.loads()),
     liquids,
     lemon_at: xy(F64(top_cup.map(i => stack[i].x) else 0), F64(tallest + lemon_clearance)),
@@ -78,14 +84,6 @@ pub fn Run.new(stack: [Piece]) -> Run {
 fn highest_cup(spots: [Spot]) -> Int? {
   cups = List.filled_by(spots.size, i => i).filter(i => spots[i].piece.kind == :cup)
   cups.max_by(i => (spots[i].base, -spots[i].piece.x))
-}
-
-// Where each piece was built.
-pub fn Run.spots(self) -> List<Spot> {
-  claim result.size == @tower.bodies.size
-  claim every i in 0..result.size { result[i].piece == @tower.bodies[i].piece }
-
-  settle(@tower.bodies.map(body => body.piece))
 }
 
 // Advances by one tick.

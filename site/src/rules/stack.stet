@@ -23,6 +23,16 @@ pub fn settle(stack: [Piece]) -> List<Spot> {
   spots
 }
 
+// Each piece rests on something, and is above all that was put down under it. That fixes its
+// height.
+pub spec fn is_settled(spots: [Spot]) -> Bool {
+  opaque
+
+  every i in 0..spots.size {
+    is_held_up(spots[i], spots[..i]) and every j in 0..i { are_apart(spots[j], spots[i]) }
+  }
+}
+
 spec fn are_apart(lower: Spot, upper: Spot) -> Bool {
   lower.piece.right() <= upper.piece.left()
     or upper.piece.right() <= lower.piece.left()

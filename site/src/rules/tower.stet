@@ -1,5 +1,5 @@
 // How a tower leans under its own weight and the liquid's.
-import ./body { Body, tick }
+import ./body { Body, have_same_pieces, tick }
 import ./bumps { stop_at_bumps }
 import ./joints { joint_for }
 import ./liquids { Load }
@@ -29,6 +29,9 @@ data Burden { liquid: Int = 0, pieces: F64 = 0.0, moment: Vector = Vector {} }
 fn Burden.weight(self) -> F64 { @pieces + F64(@liquid) / parts_per_drop }
 
 pub fn Tower.new(stack: [Piece], loads: [Load]) -> Tower {
+  claim result.bodies.size == stack.size
+  claim every i in 0..stack.size { result.bodies[i].piece == stack[i] }
+
   spots = settle(stack)
   var tower = Tower { bodies: [] }
   for i, spot in spots {
@@ -112,6 +115,8 @@ spec fn Tower.passed_down(self, joint: Int, first: Int, loads: [Load]) -> Int {
 
 // Lets the tower sway for one tick. Nothing falls while it's steadied.
 pub fn Tower.sway(edit self, loads: [Load], is_steadied: Bool = false) {
+  claim have_same_pieces(@bodies, old @bodies)
+
   // Each joint is turned by exactly the liquid that's over it.
   claim before Tower.bear(_, joint, burden, _) {
     burden.liquid == (old self).liquid_over(joint, loads)
