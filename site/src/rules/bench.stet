@@ -13,9 +13,15 @@ pub type Bench {
   pub readonly selected: Int? = none,
   history: undo.History<List<Piece>>,
 }
+  claim is_allowed(@stack, @picture)
+  claim @run.is_of(@stack)
 
 // Starts from a stack that was saved, or from a clear table if that stack isn't allowed.
 pub fn Bench.new(picture: Picture, saved: [Piece]) -> Bench {
+  require is_allowed(picture.fixtures(), picture)
+
+  claim result.run.is_fresh()
+
   var bench = Bench {
     picture,
     stack: picture.fixtures(),
@@ -30,16 +36,21 @@ pub fn Bench.new(picture: Picture, saved: [Piece]) -> Bench {
 // Every change to the stack comes through here. It starts the try afresh.
 fn Bench.set_stack(edit self, stack: [Piece]) -> Bool {
   claim if result { is_allowed(@stack, @picture) } else { identical(self, old self) }
+  claim result == is_allowed(stack, old @picture)
+  claim if result { @stack == stack and @run.is_fresh() }
 
   if not is_allowed(stack, @picture) { return false }
   @stack = stack
   @selected = none
-  @retry()
+  @run = Run(stack)
   true
 }
 
 // Returns false, and changes nothing, if the change isn't allowed.
 fn Bench.change(edit self, stack: [Piece]) -> ignorable Bool {
+  claim result == is_allowed(stack, old @picture)
+  claim if result { @stack == stack and @run.is_fresh() } else { identical(self, old self) }
+
   before = copy @stack
   if not @set_stack(stack) { return false }
   if @stack != before { @history.record(before) }
@@ -47,23 +58,47 @@ fn Bench.change(edit self, stack: [Piece]) -> ignorable Bool {
 }
 
 pub fn Bench.place(edit self, placed: Placed?) -> Bool {
+  claim if result { @run.is_fresh() } else { identical(self, old self) }
+
   wanted = placed else return false
   if not @change(wanted.stack) { return false }
   @selected = wanted.at
   true
 }
 
-pub fn Bench.retry(edit self) { @run = Run(@stack) }
+pub fn Bench.retry(edit self) {
+  claim @stack == old @stack and @run.is_fresh()
+
+  @run = Run(@stack)
+}
+
 pub fn Bench.step(edit self, pace: Pace) { @run.step(pace) }
 pub fn Bench.select(edit self, at: Int?) { @selected = at }
-pub fn Bench.put_back(edit self, at: Int) { @change(build.without(@stack, at)) }
-pub fn Bench.clear(edit self) { @change(@picture.fixtures()) }
-pub fn Bench.build_solution(edit self) { @change(copy @picture.solution) }
 pub fn Bench.can_undo(self) -> Bool { @history.can_undo() }
 pub fn Bench.is_clear(self) -> Bool { @stack.all(piece => piece.kind.is_fixture()) }
 pub fn Bench.selected_piece(self) -> Piece? { @stack[try @selected] }
 
+pub fn Bench.put_back(edit self, at: Int) {
+  claim @stack == old @stack or @run.is_fresh()
+
+  @change(build.without(@stack, at))
+}
+
+pub fn Bench.clear(edit self) {
+  claim @stack == old @stack or @run.is_fresh()
+
+  @change(@picture.fixtures())
+}
+
+pub fn Bench.build_solution(edit self) {
+  claim @stack == old @stack or @run.is_fresh()
+
+  @change(copy @picture.solution)
+}
+
 pub fn Bench.undo(edit self) {
+  claim @stack == old @stack or @run.is_fresh()
+
   var stack = copy @stack
   if @history.undo(edit stack) { _ = @set_stack(stack) }
 }
@@ -77,6 +112,8 @@ pub fn Bench.select_next(edit self) {
 
 // Takes something from the tray. Soda goes into the selected piece.
 pub fn Bench.add(edit self, supply: Supply) -> Bool {
+  claim if result { @run.is_fresh() } else { identical(self, old self) }
+
   match supply {
     :piece(kind) => @place(build.added(@stack, kind, @picture))
     :soda => @adjust(:add_soda)
@@ -96,6 +133,8 @@ pub type Adjustment =
 
 // Adjusts the selected piece.
 pub fn Bench.adjust(edit self, adjustment: Adjustment) -> Bool {
+  claim if result { @run.is_fresh() } else { identical(self, old self) }
+
   at = @selected else return false
   piece = copy @stack[at]
   placed: Placed? = match adjustment {

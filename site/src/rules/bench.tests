@@ -24,6 +24,20 @@ test "a saved tower that isn't allowed is left out" {
   expect Bench(pages[3], pages[2].solution).stack == pages[3].fixtures()
 }
 
+test "every page opens on a clear table, where only a mobile's parts hang in the air" {
+  bench = Bench(each(pages), [])
+  expect bench.is_clear() and is_allowed(bench.stack, bench.picture)
+  expect bench.stack.all(piece => (piece.hung_at != 0) == piece.kind.hangs())
+}
+
+test "a retry is exactly the first try again" {
+  var bench = Bench(pages[7], pages[7].solution)
+  first = copy bench.run
+  for _ in 0..each(1, 200, 2000) { bench.step(20) }
+  bench.retry()
+  expect bench.run == first
+}
+
 type Move = add(Supply) | adjust(Adjustment) | next | put_back | undo | clear | solve | squeeze
 
 test "whatever a player does, the tower is allowed, is the one being tried, and comes to rest" (

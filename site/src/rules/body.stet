@@ -51,6 +51,10 @@ pub fn Body.center(self) -> Vector { @pose.to_scene(xy(0, @height() / 2.0)) }
 pub fn Body.pivot(self) -> Vector { @pose.to_scene(@joint.pin) }
 pub fn Body.is_standing(self) -> Bool { @footing is :standing }
 
+pub spec fn Body.is_untouched(self) -> Bool {
+  @footing is :standing and @pose.angle == 0.0 and @lean == 0.0 and @spin == 0.0
+}
+
 // Whether a point of the piece is within its outline.
 pub fn Body.encloses(self, point: Vector) -> Bool {
   point.x.abs() < @half_width() and 0.0 < point.y < @height()

@@ -42,6 +42,17 @@ pub fn is_allowed(stack: [Piece], picture: Picture) -> Bool {
     stack.count(piece => piece.has_soda) <= picture.solution.count(piece => piece.has_soda)
   }
 
+  // Only the picture's own fixtures can hang in the air, and only a vessel can have soda.
+  claim if result {
+    every piece in stack {
+      if piece.kind.is_fixture() {
+        picture.solution.has(piece)
+      } else {
+        piece.hung_at == 0 and (piece.kind.is_vessel() or not piece.has_soda)
+      }
+    }
+  }
+
   stack.all(piece => is_sensible(piece, picture))
     and Kind.all.all(kind => left_over(:piece(kind), picture, stack) >= 0)
     and left_over(:soda, picture, stack) >= 0

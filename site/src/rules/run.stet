@@ -66,6 +66,8 @@ pub type Run {
   claim every i in 0..@spots.size { @tower.bodies[i].piece == @spots[i].piece }
 
 pub fn Run.new(stack: [Piece]) -> Run {
+  claim result.is_of(stack) and result.is_fresh()
+
   spots = settle(stack)
   liquids = Liquids(drops_of(lemon: lemon_drops), stack.map(vessels.first_contents))
   top_cup = highest_cup(spots)
@@ -80,6 +82,22 @@ pub fn Run.new(stack: [Piece]) -> Run {
   }
 }
 
+pub spec fn Run.is_of(self, stack: [Piece]) -> Bool {
+  @spots.size == stack.size and every i in 0..stack.size { @spots[i].piece == stack[i] }
+}
+
+// The lemon is whole, nothing is spilled, and each piece is upright and as it came from the tray.
+pub spec fn Run.is_fresh(self) -> Bool {
+  not @has_begun
+    and @ticks == 0
+    and @liquids.lemon == drops_of(lemon: lemon_drops)
+    and @liquids.drips.is_empty()
+    and @liquids.puddles.is_empty()
+    and (every brim in @brims { brim == Brim {} })
+    and (every body in @tower.bodies { body.is_untouched() })
+    and every i, spot in @spots { @liquids.held.get(i) == vessels.first_contents(spot.piece) }
+}
+
 // Of cups that are equally high, it's the one on the left.
 fn highest_cup(spots: [Spot]) -> Int? {
   cups = List.filled_by(spots.size, i => i).filter(i => spots[i].piece.kind == :cup)
@@ -89,6 +107,7 @@ fn highest_cup(spots: [Spot]) -> Int? {
 // Advances by one tick.
 pub fn Run.step(edit self, pace: Pace) {
   claim @liquids.whole == old @liquids.whole
+  claim @spots == old @spots
 
   // The tower feels all the liquid where it is now, and none moves without the tower swaying.
   claim before Tower.sway(_, loads, _) { (old @liquids).weigh_as(loads) }

@@ -31,6 +31,7 @@ fn Burden.weight(self) -> F64 { @pieces + F64(@liquid) / parts_per_drop }
 pub fn Tower.new(stack: [Piece], loads: [Load]) -> Tower {
   claim result.bodies.size == stack.size
   claim every i in 0..stack.size { result.bodies[i].piece == stack[i] }
+  claim every body in result.bodies { body.is_untouched() }
 
   spots = settle(stack)
   var tower = Tower { bodies: [] }
