@@ -1,68 +1,74 @@
 // The proof that every picture can be solved by a slightly shaky hand. The compiler plays each try
 // by the game's own rules as it works out these constants, and the claim is about what it found.
-// The page doesn't import this file.
+// The page doesn't import this file. If the claim fails, attempts.tests names the try that lost.
 import ./album { pictures }
-import ./build { is_allowed, replaced }
-import ./picture { Picture }
-import ./pieces { Piece, notch }
-import ./run { Pace, play }
+import ./attempts { Attempt, exact, slipped }
 
-// Each picture has a constant of its own, since the compiler limits the work that one may take.
-const solved_1: Bool = forgives_a_shaky_hand(pictures[0])
-const solved_2: Bool = forgives_a_shaky_hand(pictures[1])
-const solved_3: Bool = forgives_a_shaky_hand(pictures[2])
-const solved_4: Bool = forgives_a_shaky_hand(pictures[3])
-const solved_5: Bool = forgives_a_shaky_hand(pictures[4])
-const solved_6: Bool = forgives_a_shaky_hand(pictures[5])
-const solved_7: Bool = forgives_a_shaky_hand(pictures[6])
-const solved_8: Bool = forgives_a_shaky_hand(pictures[7])
-const solved_9: Bool = forgives_a_shaky_hand(pictures[8])
-const solved_10: Bool = forgives_a_shaky_hand(pictures[9])
-const solved_11: Bool = forgives_a_shaky_hand(pictures[10])
-const solved_12: Bool = forgives_a_shaky_hand(pictures[11])
-const solved_13: Bool = forgives_a_shaky_hand(pictures[12])
-const solved_14: Bool = forgives_a_shaky_hand(pictures[13])
+// Slips are played at both ends of the slider, and where it starts. The other paces are tested.
+const tries: List<Attempt> = pictures.flat_map(picture => {
+  exact(picture) + slipped(picture, 1) + slipped(picture, 10) + slipped(picture, 20)
+})
 
-const solved: List<Bool> = [
-  solved_1,
-  solved_2,
-  solved_3,
-  solved_4,
-  solved_5,
-  solved_6,
-  solved_7,
-  solved_8,
-  solved_9,
-  solved_10,
-  solved_11,
-  solved_12,
-  solved_13,
-  solved_14,
-]
+// The compiler limits the work that one constant may take, so the tries are dealt out like cards.
+const hands = 40
 
-const unsolved_count: Int = pictures.size - solved.count(is_solved => is_solved)
-
-claim unsolved_count == 0
-
-fn forgives_a_shaky_hand(picture: Picture) -> Bool {
-  paces: [Pace; 3] = [3, 10, 20]
-  paces.all(pace => wins(picture.solution, picture, pace))
-    and slips(picture.solution).all(stack => wins(stack, picture, 10))
-}
-
-fn wins(stack: [Piece], picture: Picture, pace: Pace) -> Bool {
-  is_allowed(stack, picture) and picture.is_matched_by(play(stack, pace))
-}
-
-// Every way of putting one piece a notch to the left or the right of where it should be.
-fn slips(solution: [Piece]) -> List<List<Piece>> {
-  var stacks = List<List<Piece>>()
-  for i, piece in solution {
-    if piece.kind.is_fixture() { continue }
-    for slip in [-notch, notch] {
-      stacks.push(replaced(solution, i, Piece { ..piece, x: piece.x + slip }).stack)
-    }
+fn wins_in(hand: Int) -> Int {
+  var wins = 0
+  for i in hand..tries.size by hands {
+    if tries[i].wins() { wins += 1 }
   }
 
-  stacks
+  wins
 }
+
+const wins_0: Int = wins_in(0)
+const wins_1: Int = wins_in(1)
+const wins_2: Int = wins_in(2)
+const wins_3: Int = wins_in(3)
+const wins_4: Int = wins_in(4)
+const wins_5: Int = wins_in(5)
+const wins_6: Int = wins_in(6)
+const wins_7: Int = wins_in(7)
+const wins_8: Int = wins_in(8)
+const wins_9: Int = wins_in(9)
+const wins_10: Int = wins_in(10)
+const wins_11: Int = wins_in(11)
+const wins_12: Int = wins_in(12)
+const wins_13: Int = wins_in(13)
+const wins_14: Int = wins_in(14)
+const wins_15: Int = wins_in(15)
+const wins_16: Int = wins_in(16)
+const wins_17: Int = wins_in(17)
+const wins_18: Int = wins_in(18)
+const wins_19: Int = wins_in(19)
+const wins_20: Int = wins_in(20)
+const wins_21: Int = wins_in(21)
+const wins_22: Int = wins_in(22)
+const wins_23: Int = wins_in(23)
+const wins_24: Int = wins_in(24)
+const wins_25: Int = wins_in(25)
+const wins_26: Int = wins_in(26)
+const wins_27: Int = wins_in(27)
+const wins_28: Int = wins_in(28)
+const wins_29: Int = wins_in(29)
+const wins_30: Int = wins_in(30)
+const wins_31: Int = wins_in(31)
+const wins_32: Int = wins_in(32)
+const wins_33: Int = wins_in(33)
+const wins_34: Int = wins_in(34)
+const wins_35: Int = wins_in(35)
+const wins_36: Int = wins_in(36)
+const wins_37: Int = wins_in(37)
+const wins_38: Int = wins_in(38)
+const wins_39: Int = wins_in(39)
+
+const wins_by_hand: List<Int> = [
+  wins_0, wins_1, wins_2, wins_3, wins_4, wins_5, wins_6, wins_7, wins_8, wins_9,
+  wins_10, wins_11, wins_12, wins_13, wins_14, wins_15, wins_16, wins_17, wins_18, wins_19,
+  wins_20, wins_21, wins_22, wins_23, wins_24, wins_25, wins_26, wins_27, wins_28, wins_29,
+  wins_30, wins_31, wins_32, wins_33, wins_34, wins_35, wins_36, wins_37, wins_38, wins_39,
+]
+
+const lost_count: Int = tries.size - wins_by_hand.sum()
+
+claim lost_count == 0

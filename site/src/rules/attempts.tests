@@ -1,0 +1,22 @@
+import ./album { pictures }
+
+// Says where the pieces were in each attempt that lost, and its pace.
+fn losses(attempts: [Attempt]) -> List<(List<Int>, Int)> {
+  lost = attempts.filter(attempt => not attempt.wins())
+  lost.map(attempt => (attempt.stack.map(piece => piece.x), Int(attempt.pace)))
+}
+
+test "each piece but a fixture slips both ways, and a hopeless tower loses" {
+  solution: List<Piece> = [Piece { kind: :jar, x: 0 }, Piece { kind: :cup, x: 100 }]
+  expect losses(slipped(Picture { ..pictures[0], solution }, 7)) == [([0, 96], 7), ([0, 104], 7)]
+}
+
+test "each solution wins at every pace" {
+  set_time_limit(300s)
+  expect losses(exact(pictures[each(0..pictures.size)])) == []
+}
+
+test "each solution wins at every pace with any one piece a notch off" {
+  set_time_limit(900s)
+  expect losses(slipped(pictures[each(0..pictures.size)], each(1..=20))) == []
+}
