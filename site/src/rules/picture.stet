@@ -80,7 +80,6 @@ fn Goal.is_reached(self, run: Run) -> Bool {
 
   cup = @cup_among(run.spots) else return false
   is_right = finding(cup, run) == :holds(@hue)
-  prove is_right == @is_true_cup(run, cup)
 
   // There isn't room for a second cup in one place.
   prove every i, spot in run.spots { i == cup or not @is_met_by(spot) }

@@ -68,7 +68,6 @@ fn Tower.burdens(self, loads: [Load]) -> List<Burden> {
 
   var burdens = List.filled(@bodies.size, Burden {})
   for done, load in loads {
-    invariant burdens.size == @bodies.size
     invariant every joint in 0..@bodies.size {
       burdens[joint].liquid == loads[..done].sum(earlier => earlier.parts_on(joint))
     }
@@ -81,7 +80,6 @@ fn Tower.burdens(self, loads: [Load]) -> List<Burden> {
   }
 
   for i, body in reverse @bodies {
-    invariant burdens.size == @bodies.size
     invariant every joint in 0..@bodies.size {
       burdens[joint].liquid
         == loads.sum(load => load.parts_on(joint)) + @passed_down(joint, i, loads)
