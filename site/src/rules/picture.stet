@@ -58,6 +58,7 @@ fn finding(cup: Int?, run: Run) -> Finding {
 
 pub fn Picture.is_matched_by(self, run: Run) -> Bool {
   // Nobody wins by stopping halfway, or while a drop could still spoil a cup.
+  claim if result { run.is_over() }
   claim if result {
     run.liquids.lemon.volume() == 0 and run.liquids.drips.is_empty()
   }

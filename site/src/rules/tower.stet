@@ -121,6 +121,8 @@ pub fn Tower.sway(edit self, loads: [Load], is_steadied: Bool = false) {
     burden.liquid == (old self).liquid_over(joint, loads)
   }
 
+  // The joints take their turns in order, and none is left out.
+  claim before Tower.bear(_, joint, _, _) { joint == Tower.bear.calls.size }
   claim Tower.bear.calls.size == (old @bodies).size
 
   burdens = @burdens(loads)
