@@ -133,10 +133,10 @@ test "on every tick of each solution, each joint feels every weight where it is"
   }
 }
 
-// Whether nothing would fall or drip if a try that's over went on for two more seconds.
+// Whether nothing would fall or drip if a try that's over went on for half a minute more.
 fn Run.would_stay_put(self) -> Bool {
   var later = copy self
-  for _ in 0..120 { later.advance(0) }
+  for _ in 0..1800 { later.advance(0) }
   later.liquids == @liquids
     and later.tower.bodies.map(body => body.footing) == @tower.bodies.map(body => body.footing)
 }
@@ -150,6 +150,11 @@ test "a cup that falls after the last drop has landed is emptied before the try 
 test "a try doesn't end at the top of a nod, with another gulp to come" {
   expect play([at(:cup, 44), at(:cork, -56), at(:cup, -16)], 20).would_stay_put()
   expect play([at(:cup, 52), at(:cork, -44), at(:cork, -32), at(:cup, -40)], 20).would_stay_put()
+}
+
+test "a cup that's leaning on another doesn't creep on and pour after the verdict" {
+  soda_cup = Piece { ..at(:cup, 16), has_soda: true }
+  expect play([at(:cup, -68), at(:cup, 80), at(:cup, -8), soda_cup], 5).would_stay_put()
 }
 
 type Notch = Int where -25 <= it <= 25
