@@ -1,5 +1,6 @@
-import ./album { pictures }
+import ./album { pages, pictures }
 import ./bumps { stop_at_bumps }
+import ./jumbles { jumbles }
 import ./mix { Hue }
 import ./pieces { Kind }
 
@@ -155,6 +156,12 @@ test "a try doesn't end at the top of a nod, with another gulp to come" {
 test "a cup that's leaning on another doesn't creep on and pour after the verdict" {
   soda_cup = Piece { ..at(:cup, 16), has_soda: true }
   expect play([at(:cup, -68), at(:cup, 80), at(:cup, -8), soda_cup], 5).would_stay_put()
+}
+
+test "on any page, a try that's over has nothing more to come" {
+  set_time_limit(300s)
+  towers = jumbles(pages[each(0..pages.size)])
+  expect towers.filter(stack => not play(stack, 10).would_stay_put()) == []
 }
 
 type Notch = Int where -25 <= it <= 25
