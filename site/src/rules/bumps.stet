@@ -5,9 +5,6 @@ import ./vector { Vector, xy }
 // Pieces that are stacked exactly aren't bumping, so a corner has to be this far in.
 const slack = 0.5
 
-// The share of its speed with which a joint bounces back.
-const bounce = 0.15
-
 // A corner of `mover` that's inside `obstacle`, or inside the table if that's none.
 data Bump { mover: Int, obstacle: Int?, at: Vector, way_out: Vector }
 
@@ -94,7 +91,7 @@ fn stop_joints(edit bodies: List<Body>, bump: Bump) {
   var joint = bump.mover
   while not carries(bodies, joint, bump.obstacle) {
     edit body = bodies[joint]
-    if body.spin * (bump.at - body.pivot()).cross(bump.way_out) < 0.0 { body.spin *= -bounce }
+    if body.spin * (bump.at - body.pivot()).cross(bump.way_out) < 0.0 { body.spin = 0.0 }
     joint = body.joint.support else return
   }
 }

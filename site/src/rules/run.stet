@@ -19,9 +19,9 @@ pub const lemon_clearance = 56
 const steadying_ticks = 150
 
 // Once nothing is dripping, falling or about to pour, a run waits for the tower to be still, for
-// this many ticks. A piece that rattles against another never is.
+// this many ticks. One that's near its tipping point can take twenty seconds to go over.
 const shortest_wait = 45
-const longest_wait = 300
+const longest_wait = 1800
 
 // A tower has to be still for this many ticks in a row, since a swing pauses at each end.
 const longest_pause = 6

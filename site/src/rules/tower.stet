@@ -16,6 +16,10 @@ const slipping_slope = 0.7
 // While a tower is being built, a hand keeps each piece from leaning further than this.
 const steadied_lean = 0.6
 
+// A joint that turns slower than this, in radians a second, is still. It's far too slow to see,
+// since a tower can take seconds to begin to buckle.
+const still_spin = 0.002
+
 // Each body comes after the one that supports it.
 pub type Tower { pub readonly bodies: List<Body> }
   claim every i, body in @bodies {
@@ -189,4 +193,4 @@ spec fn Tower.has_a_firm_footing(self, body: Body) -> Bool {
     and not (under.pose.angle.abs() > slipping_slope or body.pose.angle.abs() > toppling_lean)
 }
 
-pub fn Tower.is_still(self) -> Bool { @bodies.all(body => body.spin.abs() < 0.01) }
+pub fn Tower.is_still(self) -> Bool { @bodies.all(body => body.spin.abs() < still_spin) }
