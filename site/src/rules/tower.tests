@@ -60,6 +60,12 @@ test "a second cork props a ruler up" {
   expect propped.bodies[2].pose.angle > -0.02 and free.bodies[2].pose.angle < -0.2
 }
 
+test "a full cup that's laid across two see-saws weighs them both down" {
+  stack = [at(:cork, -116), at(:cork, 116), at(:ruler, -116), at(:ruler, 116), at(:cup, 0)]
+  tower = rested(stack, [inside(4, 100)])
+  expect tower.bodies[2].pose.angle < -0.1 and tower.bodies[3].pose.angle > 0.1
+}
+
 test "the table stops a ruler's low end" {
   tower = rested([at(:cork, 0), at(:ruler, 60), at(:cup, 140)], [inside(2, 100)])
   expect tower.bodies[1].pose.to_scene(xy(112, 0)).y.abs() < 3.0
