@@ -66,6 +66,36 @@ test "a full cup that's laid across two see-saws weighs them both down" {
   expect tower.bodies[2].pose.angle < -0.1 and tower.bodies[3].pose.angle > 0.1
 }
 
+type Perch = Int where 8 <= it <= 10
+type Inset = Int where 0 <= it <= 3
+
+test "whatever a cup comes to lean on gives way, and further when the cup is fuller" (
+  perch: Perch,
+  inset: Inset,
+) {
+  // The cup stands on a cork, and tips toward the near end of something just below its foot.
+  (kind, side) = (each(Kind.ruler, Kind.spoon, Kind.pan), each(-1, 1))
+  x = side * (16 + 4 * inset + kind.width / 2)
+  prop: List<Piece> = if kind == :pan {
+    pan = Piece { kind, x, hung_at: 120 }
+    mobile = Piece { kind: :mobile, x: x + side * 104, hung_at: 300 }
+    [mobile, Piece { ..pan, x: x + side * 208 }, pan]
+  } else {
+    [at(:jar, x), at(:cork, x), at(kind, x)]
+  }
+
+  stack = prop + List.filled(3, at(:cork, 0)) + [at(:cup, side * 4 * perch)]
+  (cup, end) = (stack.size - 1, xy(F64(-side * kind.width / 2), 0))
+  towers = [50, 90].map(drops => rested(stack, [inside(cup, drops)]))
+
+  // An empty pan can swing right out of the way, and let the cup fall.
+  if kind == :pan and towers[1].bodies[cup].footing is :fallen { return }
+  before = Tower(stack, []).bodies[prop.size - 1].pose.to_scene(end)
+  moves = towers.map(tower => tower.bodies[prop.size - 1].pose.to_scene(end) - before)
+  expect moves.all(move => move.y < 0.0)
+  expect 1.0 < moves[0].length() < moves[1].length() - 1.0
+}
+
 test "the table stops a ruler's low end" {
   tower = rested([at(:cork, 0), at(:ruler, 60), at(:cup, 140)], [inside(2, 100)])
   expect tower.bodies[1].pose.to_scene(xy(112, 0)).y.abs() < 3.0
