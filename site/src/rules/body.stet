@@ -62,7 +62,12 @@ pub fn Body.encloses(self, point: Vector) -> Bool {
 
 pub fn Body.twist(edit self, torque: F64) {
   resisted = @joint.grip * @lean / (@lean.abs() + grip_lean) + @joint.spring * @lean
-  @spin += (swing_rate * swing_rate * (torque - resisted) / @joint.inertia - damping * @spin) * tick
+  @spin += @spin_from(torque - resisted) - damping * @spin * tick
+}
+
+// The spin that a torque adds in one tick.
+pub fn Body.spin_from(self, torque: F64) -> F64 {
+  swing_rate * swing_rate * torque / @joint.inertia * tick
 }
 
 pub fn Body.topple(edit self) {

@@ -1,5 +1,5 @@
 import ./album { pages, pictures }
-import ./bumps { stop_at_bumps }
+import ./bumps { press_at_bumps }
 import ./jumbles { jumbles }
 import ./mix { Hue }
 import ./pieces { Kind }
@@ -128,7 +128,7 @@ test "on every tick of each solution, each joint feels every weight where it is"
       if not body.joint.is_rigid { body.twist(run.torque_on(joint)) }
     }
 
-    stop_at_bumps(edit expected)
+    press_at_bumps(edit expected)
     run.step(20)
     for joint, body in run.tower.bodies { expect body.spin.is_near(expected[joint].spin, 1e-9) }
   }

@@ -1,6 +1,6 @@
 // How a tower leans under its own weight and the liquid's.
 import ./body { Body, have_same_pieces, tick }
-import ./bumps { stop_at_bumps }
+import ./bumps { press_at_bumps }
 import ./joints { joint_for }
 import ./liquids { Load }
 import ./mix { parts_per_drop }
@@ -131,7 +131,7 @@ pub fn Tower.sway(edit self, loads: [Load], is_steadied: Bool = false) {
 
   burdens = @burdens(loads)
   for joint in 0..burdens.size { @bear(joint, burdens[joint], is_steadied) }
-  stop_at_bumps(edit @bodies)
+  press_at_bumps(edit @bodies)
   for i in 0..@bodies.size {
     match copy @bodies[i].footing {
       :standing if not is_steadied and @loses_footing(@bodies[i]) => @bodies[i].topple()
