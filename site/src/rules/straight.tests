@@ -105,6 +105,13 @@ test "only the picture that brings in soda is won by a straight tower" {
   if picture.title == "Fizz!" { expect not winners.is_empty() } else { expect winners == [] }
 }
 
+test "foam doesn't win the picture that brings in soda for a straight tower" {
+  cup = Piece { kind: :cup, x: 0 }
+  stack = [Piece { ..cup, x: -72 }, Piece { ..cup, x: 72 }, cup, Piece { ..cup, has_soda: true }]
+  expect is_straight(stack) and is_allowed(stack, pictures[6])
+  expect not pictures[6].is_matched_by(play(stack, 10))
+}
+
 // Drops that run down a cup's side have weight, so even a straight column trembles a little.
 fn ever_leans(stack: [Piece]) -> Bool {
   var run = Run(stack)
