@@ -95,14 +95,13 @@ fn contenders(picture: Picture, edit rng: random.Rng) -> List<List<Piece>> {
 // No straight tower has been found that even gets these pictures' cups into their places.
 const out_of_reach: List<Text> = ["See-Saw", "Soggy Sponge", "The Leaning Pink Tower"]
 
-test "only the picture that brings in soda is won by a straight tower" {
+test "no picture is won by a straight tower" {
   set_time_limit(120s)
   picture = each(pictures)
   var rng = random.new(1)
   towers = contenders(picture, edit rng)
   expect towers.size == (if out_of_reach.has(picture.title) { 0 } else { 100 })
-  winners = towers.filter(stack => picture.is_matched_by(play(stack, 1 + rng.below(20))))
-  if picture.title == "Fizz!" { expect not winners.is_empty() } else { expect winners == [] }
+  expect towers.filter(stack => picture.is_matched_by(play(stack, 1 + rng.below(20)))) == []
 }
 
 test "foam doesn't win the picture that brings in soda for a straight tower" {
@@ -121,6 +120,11 @@ fn ever_leans(stack: [Piece]) -> Bool {
   }
 
   false
+}
+
+test "each picture's own solution is built crooked, and leans" {
+  solution = pictures[each(0..pictures.size)].solution
+  expect not is_straight(solution) and ever_leans(solution)
 }
 
 test "a column of six can buckle under the lemon's weight" {
