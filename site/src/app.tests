@@ -260,14 +260,17 @@ test "the child's picture, and the star on a cup, show the colors that are wante
   tab.click("Fizz!")
   wait(1s)
 
-  // These are the foreheads of three cups in a row, and of one more on the middle one.
-  patches = [(102.0, 188.0), (158.0, 190.0), (218.0, 192.0), (166.0, 141.0)]
+  // These are the foreheads of three cups in a row, and of one more high over the first.
+  patches = [(102.0, 188.0), (158.0, 190.0), (218.0, 192.0), (133.0, 103.0)]
   drawn = patches.map(patch => color_of_patch(tab, css(".taped canvas"), patch.0, patch.1))
-  expect drawn == ["blue-green", "purple", "blue-green", "pink"]
+  expect drawn == ["blue-green", "pink", "blue-green", "pink"]
   drag_in(tab, "cup", 72.0, 30.0)
   drag_in(tab, "cup", 180.0, 30.0)
   wait(1s)
   expect color_near(tab, 70.0, 48.0) == "blue-green" and color_near(tab, 178.0, 48.0) == "none"
+  tab.click("Not Those Two")
+  wait(1s)
+  expect color_of_patch(tab, css(".taped canvas"), 211.0, 189.0) == "purple"
 }
 
 test "a teapot misses its cup once it's turned around" {

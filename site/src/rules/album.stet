@@ -59,8 +59,8 @@ pub const pictures: List<Picture> = [
     "Fizz!",
     "Baking soda turns juice blue-green. There's only one spoonful, but wait until lemon finds it.",
     ceiling: 200,
-    hues: [:blue_green, :blue_green, :purple, :pink],
-    solution: [cup(-72), cup(72), cup(0), with_soda(cup(0))],
+    hues: [:blue_green, :blue_green, :pink, :pink],
+    solution: [cup(-72), cup(72), with_soda(cup(0)), cork(-76), cup(-52)],
   ),
   drawn(
     "The Fountain",

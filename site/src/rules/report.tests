@@ -12,11 +12,11 @@ test "the verdict names the highest cup that's wrong" {
     == "Not quite: 1 of 2 right. A pink cup is missing from its place."
   fizz = pages[6]
   var no_soda = copy fizz.solution
-  no_soda[3].has_soda = false
+  no_soda[2].has_soda = false
   expect status(fizz, play(no_soda, 20))
     == "Not quite: 2 of 4 right. A cup that should be blue-green is purple."
   expect status(pages[pages.size - 1], play([], 20)) == "What a lovely mess."
 }
 
 expect describe_picture(pages[6])
-  == "A child's picture of cups. From the top: pink, blue-green, purple, blue-green"
+  == "A child's picture of cups. From the top: pink, blue-green, pink, blue-green"
