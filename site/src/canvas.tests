@@ -60,6 +60,14 @@ test "lemon that meets no juice makes a yellow puddle" {
   expect color(tab, 0.0, -8.0) == "yellow"
 }
 
+test "what a teapot pours past the edge of the table makes a puddle that can be seen" {
+  set_time_limit(120s)
+  tab = open_mess([at(:teapot, 320), at(:cork, 240), at(:cork, 240), at(:cup, 260)])
+  expect color(tab, 360.0, -6.0) == "none"
+  squeeze_dry(tab)
+  expect color(tab, 360.0, -6.0) == "pink"
+}
+
 test "foam is blue-green, and its puddles stay so after their cup has turned pink" {
   set_time_limit(120s)
   tab = open_mess([with_soda(:cup, 0)])
