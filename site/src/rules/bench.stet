@@ -16,6 +16,9 @@ pub type Bench {
   claim is_allowed(@stack, @picture)
   claim @run.is_of(@stack)
 
+  // Whatever is spilled lies on the part of the table that the player sees.
+  claim every puddle in @run.liquids.puddles { puddle.is_within(@picture.reach()) }
+
 // Starts from a stack that was saved, or from a clear table if that stack isn't allowed.
 pub fn Bench.new(picture: Picture, saved: [Piece]) -> Bench {
   require is_allowed(picture.fixtures(), picture)

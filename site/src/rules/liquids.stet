@@ -12,6 +12,8 @@ pub type Course = falling(at: Vector, velocity: Vector) | trickling(piece: Int, 
 pub data Drip { mix: Mix, course: Course, is_foam: Bool = false }
 pub data Puddle { x: F64, mix: Mix }
 
+pub spec fn Puddle.is_within(self, reach: Int) -> Bool { -F64(reach) <= @x <= F64(reach) }
+
 // `held` has what's in each piece, and `whole` is all that there was at the start.
 pub type Liquids {
   pub readonly whole: Mix,
