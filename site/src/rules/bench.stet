@@ -17,6 +17,7 @@ pub type Bench {
   claim @run.is_of(@stack)
 
   // Whatever is spilled lies on the part of the table that the player sees.
+  claim @run.liquids.reach == @picture.reach()
   claim every puddle in @run.liquids.puddles { puddle.is_within(@picture.reach()) }
 
 // Starts from a stack that was saved, or from a clear table if that stack isn't allowed.
@@ -28,7 +29,7 @@ pub fn Bench.new(picture: Picture, saved: [Piece]) -> Bench {
   var bench = Bench {
     picture,
     stack: picture.fixtures(),
-    run: Run(picture.fixtures()),
+    run: Run(picture.fixtures(), reach: picture.reach()),
     history: undo.History<List<Piece>>.new(),
   }
 
@@ -45,7 +46,7 @@ fn Bench.set_stack(edit self, stack: [Piece]) -> Bool {
   if not is_allowed(stack, @picture) { return false }
   @stack = stack
   @selected = none
-  @run = Run(stack)
+  @run = Run(stack, reach: @picture.reach())
   true
 }
 
@@ -72,7 +73,7 @@ pub fn Bench.place(edit self, placed: Placed?) -> Bool {
 pub fn Bench.retry(edit self) {
   claim @stack == old @stack and @run.is_fresh()
 
-  @run = Run(@stack)
+  @run = Run(@stack, reach: @picture.reach())
 }
 
 pub fn Bench.step(edit self, pace: Pace) { @run.step(pace) }

@@ -17,7 +17,7 @@ test "changing the tower in the middle of a squeeze starts the try again" {
   bench.select_next()
   expect bench.run.has_begun
   expect bench.adjust(:left)
-  expect bench.run == Run(bench.stack)
+  expect bench.run == Run(bench.stack, reach: bench.picture.reach())
 }
 
 test "a saved tower that isn't allowed is left out" {

@@ -4,18 +4,20 @@ import ./mix { Mix }
 import ./vector { Vector }
 
 // A drop that lands this near to a puddle joins it.
-const puddle_reach = 36.0
+const puddle_reach = 36
 
 // A falling drop is at a point of the scene, and a trickling one is at a point of its piece.
 pub type Course = falling(at: Vector, velocity: Vector) | trickling(piece: Int, at: Vector)
 
 pub data Drip { mix: Mix, course: Course, is_foam: Bool = false }
-pub data Puddle { x: F64, mix: Mix }
+pub data Puddle { x: Int, mix: Mix }
 
-pub spec fn Puddle.is_within(self, reach: Int) -> Bool { -F64(reach) <= @x <= F64(reach) }
+pub spec fn Puddle.is_within(self, reach: Int) -> Bool { -reach <= @x <= reach }
 
-// `held` has what's in each piece, and `whole` is all that there was at the start.
+// `held` has what's in each piece, and `whole` is all that there was at the start. The table goes
+// as far as `reach` on each side of its middle.
 pub type Liquids {
+  pub readonly reach: Int,
   pub readonly whole: Mix,
   pub readonly lemon: Mix,
   pub readonly held: List<Mix>,
@@ -37,15 +39,16 @@ pub type Liquids {
       + @held.sum(mix => mix.soda)
       + @drips.sum(drip => drip.mix.soda)
       + @puddles.sum(puddle => puddle.mix.soda)
+  claim every puddle in @puddles { puddle.is_within(@reach) }
 
-pub fn Liquids.new(lemon: Mix, take held: List<Mix>) -> Liquids {
+pub fn Liquids.new(lemon: Mix, take held: List<Mix>, reach: Int) -> Liquids {
   whole = Mix {
     juice: lemon.juice + held.sum(mix => mix.juice),
     lemon: lemon.lemon + held.sum(mix => mix.lemon),
     soda: lemon.soda + held.sum(mix => mix.soda),
   }
 
-  Liquids { whole, lemon, held }
+  Liquids { reach, whole, lemon, held }
 }
 
 // Lets one drop out of the lemon.
@@ -79,15 +82,17 @@ pub fn Liquids.land_in(edit self, drip: Int, piece: Int) {
   @held[piece] = @held[piece].plus(landed.mix)
 }
 
-// Adds a drip to the puddle at `x`, or starts one. The last drip takes its place in the list.
+// Adds a drip to the puddle at `x`, or starts one. One that has flown past the edge runs back in.
+// The last drip takes its place in the list.
 pub fn Liquids.land_on_table(edit self, drip: Int, x: F64) {
   claim @whole == old @whole and @held == old @held
 
   landed = @drips.swap_remove(drip)
-  if @puddles.find_where(puddle => (puddle.x - x).abs() <= puddle_reach) is some(near) {
+  place = x.round().to_int_clamped(-@reach, @reach)
+  if @puddles.find_where(puddle => (puddle.x - place).abs() <= puddle_reach) is some(near) {
     @puddles[near].mix = @puddles[near].mix.plus(landed.mix)
   } else {
-    @puddles.push(Puddle { x, mix: landed.mix })
+    @puddles.push(Puddle { x: place, mix: landed.mix })
   }
 }
 

@@ -4,18 +4,18 @@ import ./vector { xy }
 const in_the_air = Course.falling(Vector {}, Vector {})
 
 test "a drop goes from the lemon to a cup, and out again to a puddle" {
-  var liquids = Liquids(drops_of(lemon: 1), [drops_of(juice: 3)])
+  var liquids = Liquids(drops_of(lemon: 1), [drops_of(juice: 3)], 300)
   liquids.squeeze(in_the_air)
   expect not liquids.have_landed()
   liquids.land_in(0, 0)
   expect liquids.have_landed() and liquids.held == [drops_of(juice: 3, lemon: 1)]
   liquids.spill(0, in_the_air)
   liquids.land_on_table(0, 10.0)
-  expect liquids.puddles == [Puddle { x: 10.0, mix: Mix { juice: 750, lemon: 250 } }]
+  expect liquids.puddles == [Puddle { x: 10, mix: Mix { juice: 750, lemon: 250 } }]
 }
 
 test "drops that land close together share a puddle" {
-  var liquids = Liquids(drops_of(lemon: 3), [])
+  var liquids = Liquids(drops_of(lemon: 3), [], 300)
   for x in [0.0, 30.0, 100.0] {
     liquids.squeeze(in_the_air)
     liquids.land_on_table(0, x)
@@ -25,7 +25,7 @@ test "drops that land close together share a puddle" {
 }
 
 test "a drop weighs on a piece while it trickles, and not while it falls" {
-  var liquids = Liquids(drops_of(lemon: 1), [Mix {}])
+  var liquids = Liquids(drops_of(lemon: 1), [Mix {}], 300)
   liquids.squeeze(in_the_air)
   expect liquids.loads().sum(load => load.parts) == 0
   liquids.steer(0, :trickling(0, xy(5, 8)))

@@ -15,6 +15,9 @@ pub const lemon_drops = 100
 // The lemon is held this far above the tallest piece.
 pub const lemon_clearance = 56
 
+// No drop flies this far. The table's length only decides where the puddles lie.
+const long_table = 2000
+
 // A tower finds its lean for this many ticks before the first drop.
 const steadying_ticks = 150
 
@@ -65,11 +68,11 @@ pub type Run {
   claim @tower.bodies.size == @spots.size
   claim every i in 0..@spots.size { @tower.bodies[i].piece == @spots[i].piece }
 
-pub fn Run.new(stack: [Piece]) -> Run {
+pub fn Run.new(stack: [Piece], reach: Int = long_table) -> Run {
   claim result.is_of(stack) and result.is_fresh()
 
   spots = settle(stack)
-  liquids = Liquids(drops_of(lemon: lemon_drops), stack.map(vessels.first_contents))
+  liquids = Liquids(drops_of(lemon: lemon_drops), stack.map(vessels.first_contents), reach)
   top_cup = highest_cup(spots)
   tallest = spots.filter(spot => not spot.piece.kind.hangs()).map(spot => spot.top()).max() else 0
   Run {
