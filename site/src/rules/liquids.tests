@@ -24,6 +24,21 @@ test "drops that land close together share a puddle" {
   expect liquids.puddles.map(puddle => puddle.mix.in_drops()) == [2.0, 1.0]
 }
 
+test "lemon that falls near the edge of a wide puddle turns it pink" {
+  var liquids = Liquids(drops_of(lemon: 10), [drops_of(juice: 50)], 300)
+  for _ in 0..50 {
+    liquids.spill(0, in_the_air)
+    liquids.land_on_table(0, 0.0)
+  }
+
+  for _ in 0..10 {
+    liquids.squeeze(in_the_air)
+    liquids.land_on_table(0, 45.0)
+  }
+
+  expect liquids.puddles.map(puddle => puddle.mix.hue()) == [:pink]
+}
+
 test "a drop weighs on a piece while it trickles, and not while it falls" {
   var liquids = Liquids(drops_of(lemon: 1), [Mix {}], 300)
   liquids.squeeze(in_the_air)
