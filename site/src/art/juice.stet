@@ -70,7 +70,7 @@ pub fn puddle(pen: Pen, spill: Puddle) {
   claim before crayon.scribble(_, _, wax) { is_a_shade_of(wax, colors.of_mix(spill.mix)) }
 
   size = spill.mix.in_drops().sqrt()
-  radii = xy(5.0 + 8.0 * size, 2.0 + 1.3 * size)
+  radii = xy(F64(spill.radius()), 2.0 + 1.3 * size)
   round = shapes.oval(xy(F64(spill.x), -0.7 * radii.y), radii)
   edge = List.filled_by(round.size, i => round[i] + crayon.jitter(i) * (0.3 * size))
   color = colors.of_mix(spill.mix)

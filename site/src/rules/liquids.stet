@@ -12,6 +12,13 @@ pub type Course = falling(at: Vector, velocity: Vector) | trickling(piece: Int, 
 pub data Drip { mix: Mix, course: Course, is_foam: Bool = false }
 pub data Puddle { x: Int, mix: Mix }
 
+// How far a puddle spreads on each side of its middle.
+pub fn Puddle.radius(self) -> Int { 5 + (8.0 * @mix.in_drops().sqrt()).to_int_clamped(0, 1000) }
+
+spec fn Puddle.is_apart_from(self, other: Puddle) -> Bool {
+  @x + @radius() < other.x - other.radius() or other.x + other.radius() < @x - @radius()
+}
+
 pub spec fn Puddle.is_within(self, reach: Int) -> Bool { -reach <= @x <= reach }
 
 // `held` has what's in each piece, and `whole` is all that there was at the start. The table goes
@@ -40,6 +47,11 @@ pub type Liquids {
       + @drips.sum(drip => drip.mix.soda)
       + @puddles.sum(puddle => puddle.mix.soda)
   claim every puddle in @puddles { puddle.is_within(@reach) }
+
+  // Liquids that meet on the table are one mix, and so one color.
+  claim every i, a in @puddles {
+    every j, b in @puddles { i == j or a.is_apart_from(b) }
+  }
 
 pub fn Liquids.new(lemon: Mix, take held: List<Mix>, reach: Int) -> Liquids {
   whole = Mix {
