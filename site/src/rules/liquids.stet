@@ -3,9 +3,6 @@
 import ./mix { Mix }
 import ./vector { Vector }
 
-// A drop that lands this near to a puddle joins it.
-const puddle_reach = 36
-
 // A falling drop is at a point of the scene, and a trickling one is at a point of its piece.
 pub type Course = falling(at: Vector, velocity: Vector) | trickling(piece: Int, at: Vector)
 
@@ -14,6 +11,23 @@ pub data Puddle { x: Int, mix: Mix }
 
 // How far a puddle spreads on each side of its middle.
 pub fn Puddle.radius(self) -> Int { 5 + (8.0 * @mix.in_drops().sqrt()).to_int_clamped(0, 1000) }
+
+fn Puddle.touches(self, other: Puddle) -> Bool {
+  (@x - other.x).abs() <= @radius() + other.radius()
+}
+
+// Two puddles run together around their center of weight.
+fn Puddle.joined(self, other: Puddle) -> Puddle {
+  mix = @mix.plus(other.mix)
+  center = F64(@x) + F64(other.x - @x) * other.mix.in_drops() / mix.in_drops()
+  Puddle { x: center.round().to_int_clamped(min(@x, other.x), max(@x, other.x)), mix }
+}
+
+spec fn are_all_apart(puddles: [Puddle]) -> Bool {
+  every i, a in puddles {
+    every j, b in puddles { i == j or a.is_apart_from(b) }
+  }
+}
 
 spec fn Puddle.is_apart_from(self, other: Puddle) -> Bool {
   @x + @radius() < other.x - other.radius() or other.x + other.radius() < @x - @radius()
@@ -49,9 +63,7 @@ pub type Liquids {
   claim every puddle in @puddles { puddle.is_within(@reach) }
 
   // Liquids that meet on the table are one mix, and so one color.
-  claim every i, a in @puddles {
-    every j, b in @puddles { i == j or a.is_apart_from(b) }
-  }
+  claim are_all_apart(@puddles)
 
 pub fn Liquids.new(lemon: Mix, take held: List<Mix>, reach: Int) -> Liquids {
   whole = Mix {
@@ -94,18 +106,20 @@ pub fn Liquids.land_in(edit self, drip: Int, piece: Int) {
   @held[piece] = @held[piece].plus(landed.mix)
 }
 
-// Adds a drip to the puddle at `x`, or starts one. One that has flown past the edge runs back in.
-// The last drip takes its place in the list.
+// Lands a drip at `x`, and runs together all the puddles that then touch. A drip that has flown
+// past the edge runs back in. The last drip takes its place in the list.
 pub fn Liquids.land_on_table(edit self, drip: Int, x: F64) {
   claim @whole == old @whole and @held == old @held
 
   landed = @drips.swap_remove(drip)
-  place = x.round().to_int_clamped(-@reach, @reach)
-  if @puddles.find_where(puddle => (puddle.x - place).abs() <= puddle_reach) is some(near) {
-    @puddles[near].mix = @puddles[near].mix.plus(landed.mix)
-  } else {
-    @puddles.push(Puddle { x: place, mix: landed.mix })
+  var pool = Puddle { x: x.round().to_int_clamped(-@reach, @reach), mix: landed.mix }
+  while @puddles.find_where(puddle => puddle.touches(pool)) is some(near) {
+    invariant are_all_apart(@puddles)
+
+    pool = pool.joined(@puddles.swap_remove(near))
   }
+
+  @puddles.push(pool)
 }
 
 // Whether the lemon is dry and nothing is on its way anywhere.

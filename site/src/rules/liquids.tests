@@ -16,12 +16,12 @@ test "a drop goes from the lemon to a cup, and out again to a puddle" {
 
 test "drops that land close together share a puddle" {
   var liquids = Liquids(drops_of(lemon: 3), [], 300)
-  for x in [0.0, 30.0, 100.0] {
+  for x in [0.0, 20.0, 100.0] {
     liquids.squeeze(in_the_air)
     liquids.land_on_table(0, x)
   }
 
-  expect liquids.puddles.map(puddle => puddle.mix.in_drops()) == [2.0, 1.0]
+  expect liquids.puddles.map(puddle => (puddle.x, puddle.mix.in_drops())) == [(10, 2.0), (100, 1.0)]
 }
 
 test "lemon that falls near the edge of a wide puddle turns it pink" {
