@@ -37,6 +37,16 @@ pub fn turn_to(index: Int) {
   progress.note_open(pages[index])
 }
 
+live saved_tower = progress.tower_for(pages[@page])
+
+// Another tab's tower takes the place of this one and its Undo, either of which would overwrite it.
+task follow_other_tabs {
+  restart on @saved_tower
+
+  saved = bench_for(@page)
+  if saved.stack != @bench.stack { @bench = saved }
+}
+
 task celebrate {
   run while @is_won
 

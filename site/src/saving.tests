@@ -1,7 +1,7 @@
 // A tower that someone has built is never lost, unless they change it and leave it changed.
 import random
 import test_tabs { BrowserTab, wait }
-import ./steps { open_game, supply, tower }
+import ./steps { drops_left, hold_squeeze, open_game, supply, tower }
 
 with test_tabs
 
@@ -34,4 +34,25 @@ test "whatever is done in either of two tabs, both show the tower that a reload 
 
   tabs[0].reload()
   expect tower(tabs[0]) == tower(tabs[1]) and tower(tabs[0]) != "An empty table"
+}
+
+test "work on another picture in another tab leaves this try and its Undo alone" {
+  set_time_limit(120s)
+  (tab, other) = (open_game(), open_game())
+  tab.click(supply("cup"))
+  hold_squeeze(tab, 1s)
+  left = drops_left(tab)
+  other.click("Not Those Two")
+  other.click(supply("cup"))
+  wait(400ms)
+  expect left != "100 drops left" and drops_left(tab) == left and not tab.is_disabled("Undo")
+}
+
+test "a tower stays up for the visit even if it can't be saved" {
+  set_time_limit(120s)
+  tab = open_game()
+  tab.set_storage_full(true)
+  tab.click(supply("cup"))
+  for button in ["Turn sound off", "Not Those Two", "First Blush"] { tab.click(button) }
+  expect tower(tab) == "purple cup at 0, 0"
 }
