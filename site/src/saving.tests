@@ -56,3 +56,12 @@ test "a tower stays up for the visit even if it can't be saved" {
   for button in ["Turn sound off", "Not Those Two", "First Blush"] { tab.click(button) }
   expect tower(tab) == "purple cup at 0, 0"
 }
+
+test "a tower that the solution replaced can be had back after a click on its own picture" {
+  set_time_limit(120s)
+  tab = open_game()
+  tab.click(supply("cup"))
+  for button in ["Peek", "Build it for me", "First Blush"] { tab.click(button) }
+  tab.press("ctrl+z")
+  expect tower(tab) == "purple cup at 0, 0"
+}
