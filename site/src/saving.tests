@@ -65,3 +65,27 @@ test "a tower that the solution replaced can be had back after a click on its ow
   tab.press("ctrl+z")
   expect tower(tab) == "purple cup at 0, 0"
 }
+
+test "however the pages are turned, Undo goes back through every tower that each one has had" {
+  set_time_limit(240s)
+  tab = open_game()
+  titles = ["First Blush", "A Spoonful", "Up in the Air"]
+  var rng = random.new(1), earlier = List.filled(titles.size, List<Text>())
+  for _ in 0..24 {
+    page = rng.below(titles.size)
+    tab.click(titles[page])
+    earlier[page].push(tower(tab))
+    piece = supply(["cup", "cork"][rng.below(2)])
+    if tab.is_disabled(piece) { tab.click("Clear") } else { tab.click(piece) }
+  }
+
+  for page, title in titles {
+    tab.click(title)
+    for built in reverse earlier[page] {
+      tab.press("ctrl+z")
+      expect tower(tab) == built
+    }
+
+    expect tab.is_disabled("Undo")
+  }
+}
