@@ -16,6 +16,9 @@ pub var pace: Pace = 10
 pub var is_squeezing = false
 pub var is_peeking = false
 
+// The other pages' benches are kept for their Undo.
+var put_aside = Map<Int, Bench>()
+
 // This says why the last change was refused, for a few seconds.
 pub var complaint: Text? = none
 
@@ -29,8 +32,11 @@ pub live is_dry = @bench.run.liquids.lemon.volume() == 0
 fn bench_for(index: Int) -> Bench { Bench(pages[index], progress.tower_for(pages[index])) }
 
 pub fn turn_to(index: Int) {
+  @put_aside[@page] = @bench
   @page = index
-  @bench = bench_for(index)
+  @bench = @put_aside.swap_remove(index) else bench_for(index)
+  catch_up()
+  select(none)
   @is_peeking = false
   @complaint = none
   retry()
@@ -39,10 +45,14 @@ pub fn turn_to(index: Int) {
 
 live saved_tower = progress.tower_for(pages[@page])
 
-// Another tab's tower takes the place of this one and its Undo, either of which would overwrite it.
 task follow_other_tabs {
   restart on @saved_tower
 
+  catch_up()
+}
+
+// Another tab's tower takes the place of this one and its Undo, either of which would overwrite it.
+fn catch_up() {
   saved = bench_for(@page)
   if saved.stack != @bench.stack { @bench = saved }
 }

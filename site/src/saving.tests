@@ -89,3 +89,15 @@ test "however the pages are turned, Undo goes back through every tower that each
     expect tab.is_disabled("Undo")
   }
 }
+
+test "a page that's turned back to has the tower from another tab, and no Undo to erase it" {
+  set_time_limit(120s)
+  (tab, other) = (open_game(), open_game())
+  tab.click(supply("cup"))
+  tab.click("Not Those Two")
+  wait(200ms)
+  other.click(supply("cork"))
+  wait(200ms)
+  tab.click("First Blush")
+  expect tower(tab) == "cork at -44, 0; purple cup at 0, 0" and tab.is_disabled("Undo")
+}
