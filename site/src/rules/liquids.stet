@@ -78,6 +78,7 @@ pub fn Liquids.new(lemon: Mix, take held: List<Mix>, reach: Int) -> Liquids {
 // Lets one drop out of the lemon.
 pub fn Liquids.squeeze(edit self, course: Course) {
   claim @whole == old @whole and @held == old @held
+  claim @drips.last() is some(drip) and drip.mix.is_a_drop_of(old @lemon)
 
   @drips.push(Drip { mix: @lemon.take_drop(), course })
 }
@@ -86,12 +87,15 @@ pub fn Liquids.squeeze(edit self, course: Course) {
 pub fn Liquids.spill(edit self, piece: Int, course: Course, is_foam: Bool = false) {
   claim @whole == old @whole
   claim every other in 0..@held.size { other == piece or @held[other] == (old @held)[other] }
+  claim @drips.last() is some(drip) and drip.mix.is_a_drop_of(old @held[piece])
 
   @drips.push(Drip { mix: @held[piece].take_drop(), course, is_foam })
 }
 
 pub fn Liquids.steer(edit self, drip: Int, course: Course) {
   claim @whole == old @whole and @held == old @held
+  claim @drips.size == old @drips.size
+  claim every i in 0..@drips.size { @drips[i].mix == (old @drips)[i].mix }
 
   @drips[drip].course = course
 }

@@ -39,14 +39,7 @@ pub fn Mix.take_drop(edit self) -> Mix {
   claim result.juice + @juice == old @juice
   claim result.lemon + @lemon == old @lemon
   claim result.soda + @soda == old @soda
-  spec whole = old @volume()
-  claim if whole <= parts_per_drop {
-    result == old self
-  } else {
-    is_fair_share(result.juice, old @juice, whole)
-      and is_fair_share(result.lemon, old @lemon, whole)
-      and is_fair_share(result.soda, old @soda, whole)
-  }
+  claim result.is_a_drop_of(old self)
 
   volume = @volume()
   if volume <= parts_per_drop { return replace(edit self, Mix {}) }
@@ -61,6 +54,14 @@ pub fn Mix.take_drop(edit self) -> Mix {
 }
 
 fn share(ingredient: Parts, volume: Int) -> Int { ingredient * parts_per_drop / volume }
+
+pub spec fn Mix.is_a_drop_of(self, source: Mix) -> Bool {
+  whole = source.juice + source.lemon + source.soda
+  if whole <= parts_per_drop { return self == source }
+  is_fair_share(@juice, source.juice, whole)
+    and is_fair_share(@lemon, source.lemon, whole)
+    and is_fair_share(@soda, source.soda, whole)
+}
 
 // A drop has the same share of an ingredient as the whole did, to within one part.
 spec fn is_fair_share(in_drop: Int, in_whole: Int, whole: Int) -> Bool {
@@ -80,6 +81,12 @@ pub fn Mix.hue(self) -> Hue {
   // A good splash of either always shows.
   claim if @soda == 0 and 0 < @juice <= 10 * @lemon { result == :pink }
   claim if @lemon == 0 and 0 < @juice <= 100 * @soda { result == :blue_green }
+
+  // Where the two have met, whichever is left over shows once it's a tenth of the whole.
+  spec spare_lemon = @lemon - soda_strength * @soda
+  spec whole = @juice + @lemon + @soda
+  claim if @juice > 0 and 10 * spare_lemon >= whole { result == :pink }
+  claim if @juice > 0 and -10 * spare_lemon >= whole { result == :blue_green }
 
   if @juice == 0 { return :plain }
   if 100 * @sourness() >= turning_percent * @volume() { return :pink }
