@@ -28,6 +28,19 @@ test "each solution works when it's squeezed in fits and starts" {
   }
 }
 
+test "each solution works with a long rest after every few drops" {
+  set_time_limit(120s)
+  picture = each(pictures)
+  var run = Run(picture.solution)
+  squeezed_ticks = each(3, 30)
+  while not run.is_over() {
+    for _ in 0..squeezed_ticks { run.step(20) }
+    for _ in 0..600 { run.step(0) }
+  }
+
+  expect picture.is_matched_by(run)
+}
+
 test "each solution works nine times in ten when every piece slips at once" {
   set_time_limit(120s)
   picture = each(pictures)

@@ -11,6 +11,13 @@ test "each piece but a fixture slips both ways, and a hopeless tower loses" {
   expect losses(slipped(Picture { ..pictures[0], solution }, 7)) == [([0, 96], 7), ([0, 104], 7)]
 }
 
+test "the solution itself is tried at each pace that the slider has" {
+  tried = exact(pictures[0])
+  expect tried.size == 20 and tried.all(attempt => attempt.stack == pictures[0].solution)
+  pace = each(1..=20)
+  expect tried.any(attempt => attempt.pace == pace)
+}
+
 test "each solution wins at every pace" {
   set_time_limit(300s)
   expect losses(exact(pictures[each(0..pictures.size)])) == []

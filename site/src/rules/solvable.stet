@@ -72,3 +72,10 @@ const wins_by_hand: List<Int> = [
 const lost_count: Int = tries.size - wins_by_hand.sum()
 
 claim lost_count == 0
+
+// That would be true of no tries at all. A picture has 20 paces, and two slips of each piece at
+// three of them.
+const tried_count: Int = tries.size
+const piece_count: Int = pictures.sum(picture => picture.solution.size - picture.fixtures().size)
+
+claim tried_count == 20 * pictures.size + 6 * piece_count
