@@ -22,7 +22,8 @@ const long_table = 2000
 const steadying_ticks = 150
 
 // Once nothing is dripping, falling or about to pour, a run waits for the tower to be still, for
-// this many ticks. One that's near its tipping point can take twenty seconds to go over.
+// this many ticks. One that's near its tipping point can take twenty seconds to go over, and a
+// pan that's wedged against something may tremble for ever.
 const shortest_wait = 45
 const longest_wait = 1800
 
