@@ -1,8 +1,8 @@
 // Reads the canvas back, to see that liquid is drawn in its own color wherever it is.
 import json
-import test_tabs { BrowserTab, open_blank_tab, wait }
+import test_tabs { BrowserTab, css, open_blank_tab, wait }
 import ./rules/pieces { Kind, Piece }
-import ./steps { color_near, hold_squeeze, status }
+import ./steps { color_near, hold_squeeze, pixel, status }
 
 with test_tabs
 
@@ -90,4 +90,21 @@ test "a teapot and a sponge show the color of what's in them" {
   squeeze_dry(tab)
   expect [-280.0, -180.0].map(x => color(tab, x, 12.0)) == ["purple", "blue-green"]
   expect color(tab, 5.0, 7.0) == "pink"
+}
+
+fn is_putty(tab: BrowserTab, x: F64, y: F64) -> Bool {
+  (across, down) = pixel(tab, x, y, width: 760.0)
+  specks = List.filled_by(5, i => tab.color_at(css("#tower"), across + F64(i - 2), down))
+  specks.any(speck => speck.g > max(speck.r, speck.b) + 40)
+}
+
+test "only a cup that hangs from a cork by its corner has putty at the joint" {
+  set_time_limit(120s)
+  tab = open_mess([
+    at(:cork, -280), at(:cup, -312), at(:cork, -140), at(:cup, -124), at(:cork, 0), at(:cup, 12),
+    at(:cork, 140), at(:cup, 140), at(:cork, 280), at(:cork, 296),
+  ])
+
+  joints = [-286.0, -140.0, 0.0, 140.0, 288.0]
+  expect joints.map(x => is_putty(tab, x, 48.0)) == [true, true, false, false, false]
 }

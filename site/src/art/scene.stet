@@ -2,11 +2,12 @@
 import ../rules/picture { Picture }
 import ../rules/run { Run }
 import ../rules/body { Body }
-import ../rules/vector { xy }
+import ../rules/vector { Pose, xy }
 import ./colors
 import ./crayon { Pen }
 import ./faces { Mood }
 import ./juice
+import ./shapes
 import ./sheet { Frame }
 import ./things { Thing }
 
@@ -34,6 +35,7 @@ pub fn draw(pen: Pen, run: Run, top: F64, inked: F64) {
         mood: mood(run, i),
         inked,
       })
+      if is_standing { putty(pen, body, run.tower.bodies) }
     }
   }
 
@@ -61,4 +63,14 @@ fn strings(pen: Pen, body: Body, top: F64) {
     )
     else => {}
   }
+}
+
+// A cup whose middle is past the edge of its cork would look as if it should fall.
+fn putty(pen: Pen, body: Body, bodies: [Body]) {
+  under = bodies[body.joint.support else return]
+  if body.kind() != :cup or under.kind() != :cork { return }
+  if under.piece.left() <= body.piece.x <= under.piece.right() { return }
+  crayon.posed(pen, Pose(body.pivot(), (body.pose.angle + under.pose.angle) / 2.0), () => {
+    crayon.solid(pen, shapes.oval(xy(0, 0), xy(11, 6.5)), colors.green, seed: body.piece.x)
+  })
 }
