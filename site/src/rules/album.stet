@@ -134,8 +134,8 @@ pub const pictures: List<Picture> = [
   ),
 ]
 
-// The last page has nothing to solve, so its `solution` is only its kit.
-const blank_page = Picture {
+// The page after them has nothing to solve, so its `solution` is only its kit.
+pub const blank_page = Picture {
   title: "Your Own Mess",
   note: "There's no picture this time. Here's everything in the drawer, so see what you can make.",
   ceiling: 390,
@@ -165,7 +165,7 @@ fn is_crowded(picture: Picture) -> Bool {
 }
 
 // A picture of a solution's cups, whose colors are listed in the order that they're stacked.
-fn drawn(
+pub fn drawn(
   title: Str,
   note: Str,
   ceiling: Int = 0,

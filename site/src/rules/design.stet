@@ -1,0 +1,47 @@
+// A picture that a player has made, apart from its title.
+import ./album { blank_page, drawn }
+import ./build
+import ./mix { Hue }
+import ./picture { Picture }
+import ./pieces { Piece, notch }
+import ./run { Run }
+import ./vessels
+
+const note = "This one is homemade. Its tray has just what its maker used."
+
+// `hues` has the color that each cup ends, in the order that they're stacked.
+pub data Design { solution: List<Piece>, hues: List<Hue> }
+
+// What a try has made, or none if a cup fell.
+pub fn Design.left_by(run: Run) -> Design? {
+  bodies = run.tower.bodies
+  cups = List.filled_by(bodies.size, i => i).filter(i => bodies[i].kind() == :cup)
+  if cups.any(i => not bodies[i].is_standing()) { return none }
+  Design {
+    solution: bodies.map(body => body.piece),
+    hues: cups.map(i => run.liquids.held[i].hue()),
+  }
+}
+
+fn Design.cups(self) -> List<Piece> { @solution.filter(piece => piece.kind == :cup) }
+
+// Whether a hand could build it on the blank page. Only such a design has a picture.
+pub fn Design.is_buildable(self) -> Bool {
+  build.is_allowed(@solution, blank_page)
+    and @solution.all(piece => piece.x % notch == 0)
+    and @hues.size == @cups().size
+}
+
+pub fn Design.picture(self, title: Str = "") -> Picture {
+  drawn(title, note, ceiling: blank_page.ceiling, hues: @hues, solution: @solution)
+}
+
+// How many cups end another color than they came from the tray.
+pub fn Design.changed_count(self) -> Int {
+  var changed = 0
+  for i, cup in @cups() {
+    if @hues[i] != vessels.first_contents(cup).hue() { changed += 1 }
+  }
+
+  changed
+}

@@ -1,0 +1,21 @@
+// Towers for the blank page, for tests to share.
+import ./design { Design }
+import ./pieces { Kind, Piece }
+import ./run { play }
+
+pub fn at(kind: Kind, x: Int) -> Piece { Piece { kind, x } }
+pub fn cup(x: Int) -> Piece { at(:cup, x) }
+pub fn cork(x: Int) -> Piece { at(:cork, x) }
+pub fn soda_cup(x: Int) -> Piece { Piece { kind: :cup, x, has_soda: true } }
+
+pub const two_cups: List<Piece> = [cup(48), cork(-48), cork(-44), cup(-24)]
+pub const fizz: List<Piece> = [cup(-72), cup(72), soda_cup(0), cork(-76), cup(-52)]
+pub const toppling: List<Piece> = [cork(-32), cup(-24), cup(28)]
+pub const one_change: List<Piece> = [cup(0), cup(0)]
+pub const nearly_straight: List<Piece> = [cup(-72), cup(72), cup(0), soda_cup(4)]
+pub const hasty: List<Piece> = [cork(32), cup(-12), cup(76), cork(-36), cup(-24)]
+pub const touchy: List<Piece> = [cork(-28), cup(-20), cup(52)]
+
+pub fn design_of(stack: [Piece]) -> Design {
+  Design.left_by(play(stack, 10)) else panic("a cup fell")
+}
