@@ -1,4 +1,5 @@
 // Towers for the blank page, for tests to share.
+import ./check { Outcome }
 import ./design { Design }
 import ./pieces { Kind, Piece }
 import ./run { play }
@@ -18,4 +19,10 @@ pub const touchy: List<Piece> = [cork(-28), cup(-20), cup(52)]
 
 pub fn design_of(stack: [Piece]) -> Design {
   Design.left_by(play(stack, 10)) else panic("a cup fell")
+}
+
+pub fn outcome_of(design: Design) -> Outcome {
+  var outcome = check.begin(design)
+  while copy outcome is :unfinished(under_way) { outcome = under_way.advanced() }
+  outcome
 }

@@ -1,0 +1,96 @@
+import random
+import ./album { blank_page }
+import ./attempts { Attempt, exact, slipped }
+import ./designs {
+  at, cork, cup, design_of, fizz, hasty, nearly_straight, one_change, outcome_of, touchy, two_cups,
+}
+import ./mix { Hue }
+
+fn flaw_of(stack: [Piece]) -> Flaw? {
+  if outcome_of(design_of(stack)) is :refused(flaw) { flaw } else { none }
+}
+
+test "a tower that leans and forgives is passed as it is" {
+  design = design_of(each(two_cups, fizz))
+  expect outcome_of(design) == :passed(Approved { design })
+}
+
+test "a tower is refused for the first thing that's wrong with it" {
+  expect flaw_of([]) == :too_few_changed(0) and flaw_of(one_change) == :too_few_changed(1)
+  expect flaw_of(nearly_straight) == :needs_no_lean
+  expect flaw_of(nearly_straight[..3] + [Piece { ..nearly_straight[3], x: 0 }]) == :needs_no_lean
+  expect flaw_of(hasty) == :loses_at(1)
+  expect flaw_of(touchy) is some(:too_touchy(0, 4, _) | :too_touchy(1, -4, _))
+}
+
+test "the hasty tower loses at paces 1 to 8" {
+  pace = each(1..=20)
+  expect flaw_in_try(design_of(hasty), pace + 2) == (if pace <= 8 { :loses_at(pace) } else { none })
+}
+
+test "a design whose colors aren't the ones that its tower makes is refused" {
+  expect outcome_of(Design { solution: two_cups, hues: [:blue_green, :pink] })
+    == :refused(:loses_at(1))
+}
+
+test "a piece is straightened onto where its support has been moved to" {
+  expect straightened(two_cups) == [cup(48), cork(-48), cork(-48), cup(-48)]
+  expect straightened([cork(0), cork(100), at(:ruler, 60), cup(0)])
+    == [cork(0), cork(100), at(:ruler, 100), cup(100)]
+}
+
+test "a slip past the table's edge, or up through the ceiling, is skipped" {
+  // Moved left, the last cork would land on the column beside it, which can't take another.
+  extra: List<Piece> = each([cup(348)], List.filled(8, cork(-300)) + [cork(-276)])
+  design = design_of(two_cups + extra)
+  expect slipped(design.picture(), 10).any(it => not is_allowed(it.stack, blank_page))
+  expect outcome_of(design) is :passed(_)
+}
+
+test "a straightened tower that's past the table's edge is skipped" {
+  stack = nearly_straight + [cork(320), at(:ruler, 240)]
+  expect not is_allowed(straightened(stack), blank_page)
+  expect flaw_of(stack) != :needs_no_lean
+}
+
+// The ticket's rules 2 to 5, by way of the tries that our own pictures are proved by.
+fn first_broken_rule(design: Design) -> Int? {
+  picture = design.picture()
+  cups = design.solution.filter(piece => piece.kind == :cup)
+  began = cups.map(piece => if piece.has_soda { Hue.blue_green } else { Hue.purple })
+  if List.filled_by(cups.size, i => i).count(i => design.hues[i] != began[i]) < 2 { return 2 }
+  spots = settle(design.solution)
+  straight = spots.map(spot => {
+    var foot = copy spot
+    while foot.support is some(under) { foot = spots[under] }
+    Piece { ..spot.piece, x: foot.piece.x }
+  })
+
+  if [1, 10, 20].any(pace => Attempt { picture, stack: straight, pace }.wins()) { return 3 }
+  if exact(picture).any(attempt => not attempt.wins()) { return 4 }
+  slips = slipped(picture, 1) + slipped(picture, 10) + slipped(picture, 20)
+  if slips.any(slip => is_allowed(slip.stack, blank_page) and not slip.wins()) { 5 } else { none }
+}
+
+test "on towers near the ticket's, the check agrees with a plain reading of its rules" {
+  set_time_limit(120s)
+  var rng = random.new(1), seen = Set<Int?>()
+  for round in 0..100 {
+    var stack = copy [two_cups, fizz, nearly_straight, hasty, touchy][round % 5]
+    for edit piece in stack { piece.x += notch * (rng.below(5) - 2) }
+    design = Design.left_by(play(stack, 10)) else continue
+    rule: Int? = match outcome_of(design) {
+      :refused(:too_few_changed(_)) => 2
+      :refused(:needs_no_lean) => 3
+      :refused(:loses_at(_)) => 4
+      :refused(:too_touchy(_, _, _)) => 5
+      :passed(_) => none
+      else => panic("it's buildable, no cup fell, and the check has ended")
+    }
+
+    expect rule == first_broken_rule(design)
+    seen.add(rule)
+  }
+
+  expect seen.size == 5
+}
