@@ -3,7 +3,6 @@ import widgets/tooltips
 import ./commands
 import ./game
 import ./progress
-import ./rules/album { pages }
 import ./sound
 import ./views/help { Help }
 import ./views/lettering { Lettering }
@@ -46,14 +45,15 @@ view Page() {
 
 view Album() {
   <nav class="album" aria-label="Pictures">
-    for i, picture in pages key i {
-      is_solved = progress.is_solved(picture)
+    for i, page in game.pages {
+      picture = page.picture
+      is_solved = progress.is_solved(page.id)
       <button
         aria-label="{picture.title}{if is_solved { ", solved" } else { "" }}"
-        aria-current={i == game.page}
+        aria-current={page.id == game.page.id}
         data-tip={picture.title}
         class.solved={is_solved}
-        on.click={game.turn_to(i)}
+        on.click={game.turn_to(page)}
       >
         if picture.is_blank() { <Icon name={icons.pencil}/> } else { "{i + 1}" }
       </button>

@@ -1,6 +1,6 @@
 // The picture that's up, the tower that's being built for it, and the squeeze.
 import ./progress
-import ./rules/album { pages }
+import ./rules/album { Page, our_pages }
 import ./rules/bench { Adjustment, Bench }
 import ./rules/body { tick }
 import ./rules/build { Supply }
@@ -10,14 +10,16 @@ import ./rules/stack { Placed }
 const no_room = "That won't fit there."
 const no_vessel = "Soda goes in a cup, a spoon or a teapot. Drag it to one, or pick one first."
 
-pub var page = pages.find_where(picture => progress.was_last_open(picture)) else 0
+pub live pages = our_pages
+
+pub var page = @pages.first_where(it => it.id == progress.last_open()) else our_pages[0]
 pub var bench = bench_for(@page)
 pub var pace: Pace = 10
 pub var is_squeezing = false
 pub var is_peeking = false
 
 // The other pages' benches are kept for their Undo.
-var put_aside = Map<Int, Bench>()
+var put_aside = Map<Text, Bench>()
 
 // This says why the last change was refused, for a few seconds.
 pub var complaint: Text? = none
@@ -29,21 +31,23 @@ pub var seconds_since_won = 0.0
 pub live is_won = @bench.picture.is_matched_by(@bench.run)
 pub live is_dry = @bench.run.liquids.lemon.volume() == 0
 
-fn bench_for(index: Int) -> Bench { Bench(pages[index], progress.tower_for(pages[index])) }
+pub live next_page = @pages.get((@pages.find_where(it => it.id == @page.id) else @pages.size) + 1)
 
-pub fn turn_to(index: Int) {
-  @put_aside[@page] = @bench
-  @page = index
-  @bench = @put_aside.swap_remove(index) else bench_for(index)
+fn bench_for(shown: Page) -> Bench { Bench(shown.picture, progress.tower_for(shown.id)) }
+
+pub fn turn_to(wanted: Page) {
+  @put_aside[@page.id] = @bench
+  @page = wanted
+  @bench = @put_aside.swap_remove(wanted.id) else bench_for(wanted)
   catch_up()
   select(none)
   @is_peeking = false
   @complaint = none
   retry()
-  progress.note_open(pages[index])
+  progress.note_open(wanted.id)
 }
 
-live saved_tower = progress.tower_for(pages[@page])
+live saved_tower = progress.tower_for(@page.id)
 
 task follow_other_tabs {
   restart on @saved_tower
@@ -60,7 +64,7 @@ fn catch_up() {
 task celebrate {
   run while @is_won
 
-  progress.note_solved(pages[@page])
+  progress.note_solved(@page.id)
 }
 
 task keep_time {
@@ -157,7 +161,7 @@ fn after_change(was_made: Bool, excuse: Str) {
 fn tower_changed() {
   let_go()
   @complaint = none
-  progress.note_tower(pages[@page], copy @bench.stack)
+  progress.note_tower(@page.id, copy @bench.stack)
 }
 
 action complain(words: Text) {

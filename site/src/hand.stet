@@ -11,10 +11,10 @@ import ./rules/vector { Vector, xy }
 // A press becomes a drag once it has moved this many pixels.
 const drag_distance = 4.0
 
-// `page_number` and `stack` are as they were when the press began.
+// `page_id` and `stack` are as they were when the press began.
 data Grab {
   carry: Carry,
-  page_number: Int,
+  page_id: Text,
   stack: List<Piece>,
   pointer_id: Int,
   pressed_at: Vector,
@@ -30,7 +30,7 @@ pub var is_over_something = false
 
 // A drag is forgotten if a key or another finger changes the tower in the middle of it.
 live is_holding =
-  @grab is some(held) and held.page_number == game.page and held.stack == game.bench.stack
+  @grab is some(held) and held.page_id == game.page.id and held.stack == game.bench.stack
 
 live drag = if @is_holding and @grab?.has_moved == true { @grab } else { none }
 
@@ -63,7 +63,7 @@ fn can_start(event: PointerEvent) -> Bool {
 fn pick_up(carried: Carry, event: PointerEvent) {
   @grab = Grab {
     carry: carried,
-    page_number: game.page,
+    page_id: game.page.id,
     stack: game.bench.stack,
     pointer_id: event.id,
     pressed_at: on_screen(event),

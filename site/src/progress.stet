@@ -1,11 +1,10 @@
-// What's kept in the browser between visits. Pictures go by their titles, so that they can be
-// reordered without anyone losing their place.
+// What's kept in the browser between visits. Pictures go by the ids of their pages.
 import json { Json }
 import storage
-import ./rules/picture { Picture }
 import ./rules/pieces { Piece }
 
 data Progress {
+  // Only older versions of the page wrote this.
   last_open: Text = "",
   solved: List<Text> = [],
   towers: Map<Text, List<Piece>> = Map(),
@@ -16,20 +15,21 @@ Progress is Json
 
 live saved = storage.slot("leaning-pink-tower", Progress {})
 
+// Of two tabs that save one slot at the same moment, one can lose its change. This has a slot of its
+// own, so that opening a picture never writes over anyone's tower.
+live open_page = storage.slot<Text>("leaning-pink-tower-page", "")
+
 pub live is_muted = @saved.value.is_muted
 
 pub fn toggle_sound() { @saved.change(it => it.is_muted = not it.is_muted) }
 
-pub fn was_last_open(picture: Picture) -> Bool { @saved.value.last_open == picture.title }
-pub fn is_solved(picture: Picture) -> Bool { @saved.value.solved.has(picture.title) }
-pub fn tower_for(picture: Picture) -> List<Piece> { @saved.value.towers.get(picture.title) else [] }
-
-pub fn note_open(picture: Picture) { @saved.change(it => it.last_open = copy picture.title) }
-
-pub fn note_tower(picture: Picture, stack: [Piece]) {
-  @saved.change(it => it.towers[picture.title] = stack)
+pub fn last_open() -> Text {
+  if @open_page.value.is_empty() { @saved.value.last_open } else { @open_page.value }
 }
 
-pub fn note_solved(picture: Picture) {
-  @saved.change(it => if not it.solved.has(picture.title) { it.solved.push(picture.title) })
-}
+pub fn is_solved(id: Str) -> Bool { @saved.value.solved.has(id) }
+pub fn tower_for(id: Str) -> List<Piece> { @saved.value.towers.get(id) else [] }
+
+pub fn note_open(id: Str) { @open_page.set(id) }
+pub fn note_tower(id: Str, stack: [Piece]) { @saved.change(it => it.towers[id] = stack) }
+pub fn note_solved(id: Str) { @saved.change(it => if not it.solved.has(id) { it.solved.push(id) }) }

@@ -1,6 +1,6 @@
 // A tower that someone has built is never lost, unless they change it and leave it changed.
 import random
-import test_tabs { BrowserTab, wait }
+import test_tabs { BrowserTab, css, open_blank_tab, wait }
 import ./steps { drops_left, hold_squeeze, open_game, supply, tower }
 
 with test_tabs
@@ -100,4 +100,17 @@ test "a page that's turned back to has the tower from another tab, and no Undo t
   wait(200ms)
   tab.click("First Blush")
   expect tower(tab) == "cork at -44, 0; purple cup at 0, 0" and tab.is_disabled("Undo")
+}
+
+test "what an older page saved still opens, and turning the page doesn't write over it" {
+  set_time_limit(120s)
+  tab = open_blank_tab()
+  saved = `{"last_open":"Fizz!","solved":["Fizz!"],"towers":{"Fizz!":[{"kind":"cup","x":8}]}}`
+  tab.store(:local, "leaning-pink-tower", saved)
+  tab.visit("/")
+  expect tab.texts(css("h2")) == ["Fizz!"] and tab.texts(css(".album .solved")) == ["7"]
+  expect tower(tab) == "purple cup at 8, 0"
+  tab.click("The Slide")
+  tab.reload()
+  expect tab.texts(css("h2")) == ["The Slide"] and tab.stored(:local, "leaning-pink-tower") == saved
 }

@@ -151,6 +151,12 @@ pub const blank_page = Picture {
 
 pub const pages: List<Picture> = pictures + [blank_page]
 
+// A picture as it hangs in the album. Its tower and its solved mark are saved under its id.
+pub data Page { key id: Text, picture: Picture }
+
+// Ours go by their titles, so that they can be reordered without anyone losing their place.
+pub const our_pages: List<Page> = pages.map(picture => Page { id: picture.title, picture })
+
 const crowded_count: Int = pictures.count(is_crowded)
 
 // Each picture's cups are far enough apart for `no_cup_counts_twice` to apply.

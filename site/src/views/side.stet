@@ -4,15 +4,14 @@ import icons { Icon }
 import ../art/drawing
 import ../art/sheet
 import ../game
-import ../rules/album { pages }
 import ../rules/mix { parts_per_drop }
 import ../rules/report
 import ./lettering { Lettering }
 
 pub view TapedPicture() {
-  picture = pages[game.page]
+  picture = game.page.picture
 
-  <section class="brief" key={game.page}>
+  <section class="brief" key={game.page.id}>
     <figure class="taped">
       <canvas
         role="img"
@@ -27,7 +26,7 @@ pub view TapedPicture() {
 
 fn keep_painted(canvas: HTMLCanvasElement) {
   ResizeObserver(_ => {
-    picture = pages[game.page]
+    picture = game.page.picture
     sheet.paint(canvas, drawing.frame(picture), pen => drawing.draw(pen, picture))
   }).observe(canvas)
 }
@@ -56,8 +55,8 @@ pub view LemonControls() {
       <button disabled={not @has_begun} on.click={game.retry()}>
         <Icon name={icons.rotate_ccw}/>"Try again"
       </button>
-      if game.is_won {
-        <button class="primary" on.click={game.turn_to(game.page + 1)}>
+      if game.is_won and game.next_page is some(next) {
+        <button class="primary" on.click={game.turn_to(next)}>
           "Next picture"<Icon name={icons.arrow_right}/>
         </button>
       }

@@ -8,6 +8,7 @@ import ../art/scene
 import ../art/sheet
 import ../game
 import ../hand
+import ../rules/album { our_pages }
 import ../rules/build
 import ../rules/carry { Carry }
 import ../rules/report
@@ -23,7 +24,7 @@ pub view Stage() {
   live description = report.describe_tower(game.bench.run)
 
   <div class="stage">
-    <canvas key={game.page} aria-hidden="true" on.mount={keep_kitchen_painted(element)}></canvas>
+    <canvas key={game.page.id} aria-hidden="true" on.mount={keep_kitchen_painted(element)}></canvas>
     <canvas
       id="tower"
       role="img"
@@ -51,7 +52,7 @@ fn keep_kitchen_painted(canvas: HTMLCanvasElement) {
 
 // All that the drawing of the tower depends on.
 data Shown {
-  page: Int,
+  page_id: Text,
   run: Run,
   selected: Int?,
   carried: Carry?,
@@ -64,7 +65,7 @@ data Shown {
 live inked = min(game.seconds_since_filled / scribbling_seconds, 1.0)
 
 live shown = Shown {
-  page: game.page,
+  page_id: game.page.id,
   run: game.bench.run,
   selected: game.bench.selected,
   carried: hand.carried,
@@ -108,7 +109,7 @@ fn draw_run(pen: Pen, run: Run, selected: Int?) {
   scene.draw(pen, run, @frame.top, @inked)
   marks.stickers(pen, picture, run)
   if selected is some(at) { marks.selection(pen, run.tower.bodies[at]) }
-  if game.page == 0 and run.tower.bodies.is_empty() { marks.first_step(pen) }
+  if game.page.id == our_pages[0].id and run.tower.bodies.is_empty() { marks.first_step(pen) }
   lemon.draw(pen, run, picture, game.is_squeezing)
   if game.is_won { marks.confetti(pen, run.lemon_at, game.seconds_since_won) }
 }
