@@ -25,7 +25,8 @@ body {
 
 .kitchen {
   --side: 330px;
-  --stage: max(520px, (100dvh - 184px) * 4 / 3);
+  --bars: 184px;
+  --stage: max(520px, (100dvh - var(--bars)) * 4 / 3);
   max-width: calc(var(--stage) + var(--side) + 60px);
   margin: 0 auto;
   padding: 10px 16px;
@@ -54,6 +55,8 @@ h1 { flex: 1; min-width: 0; margin: 0; font-size: 30px; color: var(--purple) }
 h1 path:nth-child(n + 13):nth-child(-n + 16) { stroke: var(--pink) }
 h1 path:nth-child(n + 17) { stroke: var(--blue-green) }
 h2 { margin: 0; font-size: 24px; color: var(--purple) }
+
+h2.typed { font-weight: 700; line-height: 1.3; white-space: pre-wrap; overflow-wrap: anywhere }
 
 .lettering {
   display: block;
@@ -85,6 +88,9 @@ button.primary { --crayon: #ffb9d7 }
 /* Each picture is a little cup, which fills with pink when it's solved. */
 
 .album { display: flex; gap: 5px }
+
+.album.homemade { flex-wrap: wrap; justify-content: end; margin: -4px 0 8px }
+.kitchen:has(.homemade) { --bars: 220px }
 
 .album button {
   width: 31px;
@@ -231,6 +237,7 @@ dialog.help { width: min(720px, 94vw); max-width: none; color: var(--ink); backg
   .taped { grid-row: span 2; align-self: start; margin: 4px 0 }
   .controls { gap: 4px }
   .album { order: 1; flex: 1 0 100%; min-width: 0; padding: 8px; overflow-x: auto }
+  .album.homemade { justify-content: start; margin: -14px 0 4px }
   .album button { flex: none }
   .supply { flex-basis: 56px; width: 56px; padding-inline: 1px }
   .supply small { font-size: 11px }

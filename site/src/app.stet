@@ -2,7 +2,9 @@ import icons { Icon }
 import widgets/tooltips
 import ./commands
 import ./game
+import ./homemade
 import ./progress
+import ./rules/album { our_pages, pictures }
 import ./sound
 import ./views/help { Help }
 import ./views/lettering { Lettering }
@@ -33,6 +35,7 @@ view Page() {
       </button>
       <Help/>
     </header>
+    <HomemadeAlbum/>
     <main>
       <TapedPicture/>
       <Stage/>
@@ -45,18 +48,34 @@ view Page() {
 
 view Album() {
   <nav class="album" aria-label="Pictures">
-    for i, page in game.pages {
-      picture = page.picture
-      is_solved = progress.is_solved(page.id)
-      <button
-        aria-label="{picture.title}{if is_solved { ", solved" } else { "" }}"
-        aria-current={page.id == game.page.id}
-        data-tip={picture.title}
-        class.solved={is_solved}
-        on.click={game.turn_to(page)}
-      >
-        if picture.is_blank() { <Icon name={icons.pencil}/> } else { "{i + 1}" }
-      </button>
+    for i, page in our_pages {
+      <PageButton page={page} name={page.picture.title} number={i + 1}/>
     }
   </nav>
+}
+
+// These carry on from our numbers, which also tell apart two that have the same title.
+view HomemadeAlbum() {
+  if not homemade.pages.is_empty() {
+    <nav class="album homemade" aria-label="Homemade pictures">
+      for i, page in homemade.pages {
+        number = pictures.size + i + 1
+        <PageButton page={page} name="{page.picture.title}, picture {number}" number={number}/>
+      }
+    </nav>
+  }
+}
+
+view PageButton(page: album.Page, name: Str, number: Int) {
+  is_solved = progress.is_solved(page.id)
+
+  <button
+    aria-label="{name}{if is_solved { ", solved" } else { "" }}"
+    aria-current={page.id == game.page.id}
+    data-tip={page.picture.title}
+    class.solved={is_solved}
+    on.click={game.turn_to(page)}
+  >
+    if page.picture.is_blank() { <Icon name={icons.pencil}/> } else { "{number}" }
+  </button>
 }

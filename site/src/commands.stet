@@ -4,7 +4,7 @@ import ./game
 import ./hand
 import ./rules/bench { Adjustment }
 
-pub type Action = next_piece | adjust(Adjustment) | put_back | let_go | undo | squeeze | retry
+pub type Action = next_piece | adjust(Adjustment) | put_back | let_go | undo | squeeze | retry | turn_by(Int)
 
 pub const all: List<Command<Action>> = [
   Command { id: :next_piece, label: "Pick the next piece", keys: "n" },
@@ -20,6 +20,8 @@ pub const all: List<Command<Action>> = [
   Command { id: :undo, label: "Undo", keys: "mod+z" },
   Command { id: :squeeze, label: "Start or stop squeezing", keys: "s" },
   Command { id: :retry, label: "Try again", keys: "r" },
+  Command { id: :turn_by(-1), label: "Turn back a picture", keys: "[" },
+  Command { id: :turn_by(1), label: "Turn on a picture", keys: "]" },
 ]
 
 var listener = shortcuts.Listener()
@@ -38,6 +40,7 @@ pub fn press(event: KeyEvent) {
     :squeeze if event.repeat => {}
     :squeeze => if game.is_squeezing { game.let_go() } else { game.squeeze() }
     :retry => game.retry()
+    :turn_by(count) => game.turn_by(count)
     :let_go => {
       hand.cancel()
       game.select(none)

@@ -1,4 +1,5 @@
 // The picture that's up, the tower that's being built for it, and the squeeze.
+import ./homemade
 import ./progress
 import ./rules/album { Page, our_pages }
 import ./rules/bench { Adjustment, Bench }
@@ -10,7 +11,7 @@ import ./rules/stack { Placed }
 const no_room = "That won't fit there."
 const no_vessel = "Soda goes in a cup, a spoon or a teapot. Drag it to one, or pick one first."
 
-pub live pages = our_pages
+pub live pages = our_pages + homemade.pages
 
 pub var page = @pages.first_where(it => it.id == progress.last_open()) else our_pages[0]
 pub var bench = bench_for(@page)
@@ -31,7 +32,8 @@ pub var seconds_since_won = 0.0
 pub live is_won = @bench.picture.is_matched_by(@bench.run)
 pub live is_dry = @bench.run.liquids.lemon.volume() == 0
 
-pub live next_page = @pages.get((@pages.find_where(it => it.id == @page.id) else @pages.size) + 1)
+live position = @pages.find_where(it => it.id == @page.id)
+pub live next_page = if @position is some(at) { @pages.get(at + 1) } else { none }
 
 fn bench_for(shown: Page) -> Bench { Bench(shown.picture, progress.tower_for(shown.id)) }
 
@@ -45,6 +47,11 @@ pub fn turn_to(wanted: Page) {
   @complaint = none
   retry()
   progress.note_open(wanted.id)
+}
+
+// Turns this many pages forward or back, going round at the ends.
+pub fn turn_by(count: Int) {
+  turn_to(@pages[((@position else return) + count).floor_mod(@pages.size)])
 }
 
 live saved_tower = progress.tower_for(@page.id)

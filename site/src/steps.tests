@@ -1,5 +1,10 @@
 // The things that a person does on the page, for its tests to share.
-import test_tabs { BrowserTab, css, open_tab, wait }
+import json
+import test_tabs { BrowserTab, becomes_true, css, open_blank_tab, open_tab, wait }
+import ./rules/designs { approved, two_cups }
+import ./rules/pieces { Piece }
+import ./rules/titles { Title }
+import ./rules/wall { Wall }
 
 pub fn open_game() -> BrowserTab {
   tab = open_tab("/")
@@ -8,6 +13,33 @@ pub fn open_game() -> BrowserTab {
   tab
 }
 
+// Opens the game with this tower on the blank page, and a homemade picture for each title.
+pub fn open_album(titles: [Title], mess: [Piece] = []) -> BrowserTab {
+  var wall = Wall()
+  passed = approved(two_cups)
+  for i, title in titles { _ = wall.hang("id {i}", title, passed) }
+  tab = open_blank_tab()
+  tab.store(:local, "leaning-pink-tower-wall", json.encode(wall))
+  towers = `{"Your Own Mess":` + json.encode<List<Piece>>(mess) + `}`
+  tab.store(:local, "leaning-pink-tower", `{"last_open":"Your Own Mess","towers":` + towers + `}`)
+  tab.visit("/")
+  tab.set_frame_rate(5)
+  wait(400ms)
+  tab
+}
+
+pub fn numbered_titles(count: Int) -> List<Title> { List.filled_by(count, i => "No. {i + 1}") }
+
+pub fn win_by_peeking(tab: BrowserTab) {
+  tab.click("Peek")
+  tab.click("Build it for me")
+  tab.type("Drops a second", "20")
+  hold_squeeze(tab, 6s)
+  expect becomes_true(20s, () => status(tab) == "Just like the picture!")
+}
+
+pub fn heading(tab: BrowserTab) -> Text { tab.texts(css(".brief h2")).join("") }
+pub fn homemade_count(tab: BrowserTab) -> Int { tab.count(css(".homemade button")) }
 pub fn status(tab: BrowserTab) -> Text { tab.texts(css(".verdict")).join("") }
 pub fn drops_left(tab: BrowserTab) -> Text { tab.texts(css("#squeeze small")).join("") }
 pub fn tower(tab: BrowserTab) -> Text { tab.attribute(css("#tower"), "aria-label") else "" }

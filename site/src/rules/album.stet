@@ -152,7 +152,10 @@ pub const blank_page = Picture {
 pub const pages: List<Picture> = pictures + [blank_page]
 
 // A picture as it hangs in the album. Its tower and its solved mark are saved under its id.
-pub data Page { key id: Text, picture: Picture }
+// `code` is the text of its link, which only a homemade one has.
+pub data Page { key id: Text, picture: Picture, code: Text? = none }
+
+pub fn Page.is_homemade(self) -> Bool { @code is not none }
 
 // Ours go by their titles, so that they can be reordered without anyone losing their place.
 pub const our_pages: List<Page> = pages.map(picture => Page { id: picture.title, picture })

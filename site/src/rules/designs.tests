@@ -1,5 +1,5 @@
 // Towers for the blank page, for tests to share.
-import ./check { Outcome }
+import ./check { Approved, Outcome }
 import ./design { Design }
 import ./pieces { Kind, Piece }
 import ./run { play }
@@ -25,4 +25,9 @@ pub fn outcome_of(design: Design) -> Outcome {
   var outcome = check.begin(design)
   while copy outcome is :unfinished(under_way) { outcome = under_way.advanced() }
   outcome
+}
+
+pub fn approved(stack: [Piece]) -> Approved {
+  :passed(passed) = outcome_of(design_of(stack)) else panic("it was refused")
+  passed
 }

@@ -19,7 +19,12 @@ pub view TapedPicture() {
         on.mount={keep_painted(element)}
       ></canvas>
     </figure>
-    <h2><Lettering words={picture.title}/></h2>
+    // The crayon alphabet has only A to Z, and a homemade title can have any character.
+    if game.page.is_homemade() {
+      <h2 class="typed" dir="auto">{picture.title}</h2>
+    } else {
+      <h2><Lettering words={picture.title}/></h2>
+    }
     <p>{picture.note}</p>
   </section>
 }

@@ -1,0 +1,61 @@
+// Homemade pictures in the album.
+import test_tabs { css, wait }
+import ./steps { heading, numbered_titles, open_album, supply, tower, win_by_peeking }
+
+with test_tabs
+
+test "pictures that share a title, even with ours, each have their own tower, Undo and mark" {
+  set_time_limit(120s)
+  tab = open_album(["Fizz!", "Fizz!"])
+  tab.click("Fizz!")
+  tab.click(supply("cork"))
+  tab.click("Fizz!, picture 15")
+  expect tower(tab) == "An empty table" and tab.is_disabled("Undo")
+  win_by_peeking(tab)
+  won = "cork at -48, 0; purple cup at 48, 0; cork at -44, 48; purple cup at -24, 96"
+  tab.click("Next picture")
+  expect tower(tab) == "An empty table"
+  tab.click(supply("cup"))
+  tab.reload()
+  expect tower(tab) == "purple cup at 0, 0" and tab.texts(css(".album .solved")) == ["15"]
+  tab.click("Fizz!, picture 15, solved")
+  expect tower(tab) == won
+  tab.click("Fizz!")
+  expect tower(tab) == "cork at 0, 0"
+}
+
+test "the last picture has no next one" {
+  set_time_limit(120s)
+  tab = open_album(["Only"])
+  tab.click("Only, picture 15")
+  win_by_peeking(tab)
+  expect not tab.is_visible("Next picture")
+}
+
+test "all thirty are in view on a phone, and so is the whole of a wide title" {
+  set_time_limit(120s)
+  widest = "W".repeat(30)
+  tab = open_album(numbered_titles(29) + [widest])
+  width = each(320, 900, 1280)
+  tab.resize(width, 740)
+  tab.click("{widest}, picture 44")
+  wait(400ms)
+  boxes = tab.bounding_boxes(css(".homemade button"))
+  expect boxes.size == 30
+  expect boxes.all(box => box.x >= 0.0 and box.x + box.width <= F64(width) and box.width >= 30.0)
+  expect heading(tab) == widest and not tab.overflows_horizontally(css(".brief h2"))
+  expect not tab.overflows_horizontally(css("html"))
+}
+
+test "the bracket keys turn the pages, and go round at the ends" {
+  set_time_limit(120s)
+  tab = open_album(numbered_titles(30))
+  for (key, title) in [("]", "No. 1"), ("[", "Your Own Mess"), ("[", "The Leaning Pink Tower")] {
+    tab.press(key)
+    expect heading(tab) == title
+  }
+
+  tab.press_in("First Blush", "enter")
+  tab.press("[")
+  expect heading(tab) == "No. 30"
+}

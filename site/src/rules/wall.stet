@@ -1,0 +1,40 @@
+// The homemade pictures, in the order that they were hung.
+import json { Json }
+import ./album { Page }
+import ./check { Approved }
+import ./link { Titled }
+import ./titles { Title }
+
+pub const most_pictures = 30
+
+pub const no_room =
+  "The album is full, so take one of its {most_pictures} homemade pictures down to make room."
+
+// A picture is kept as the text of its link, so one that's been tampered with can't be read.
+data Hung { id: Text, code: Text }
+
+pub type Wall { hung: List<Hung> = [] }
+
+pub Wall is Json
+
+pub fn Wall.new() -> Wall { Wall {} }
+
+fn Hung.page(self) -> Page? {
+  titled = try link.read(@code)
+  if not titled.design.is_buildable() { return none }
+  Page { id: @id, picture: titled.design.picture(title: titled.title), code: @code }
+}
+
+pub fn Wall.pages(self) -> List<Page> { @hung.filter_map(it => it.page()) }
+
+pub fn Wall.is_full(self) -> Bool { @pages().size >= most_pictures }
+
+// Gives none if there's no room. No picture may ever have had this id before.
+pub fn Wall.hang(edit self, id: Str, title: Title, approved: Approved) -> Page? {
+  if @is_full() { return none }
+  newest = Hung { id, code: link.write(Titled { title, design: approved.design }) }
+  @hung.push(newest)
+  newest.page() else panic("a picture that has passed can be read back")
+}
+
+pub fn Wall.take_down(edit self, id: Str) { @hung.retain(it => it.id != id) }
