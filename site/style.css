@@ -213,11 +213,18 @@ button.primary { --crayon: #ffb9d7 }
 .pace { display: flex; align-items: center; gap: 10px }
 .pace input { flex: 1; min-width: 0 }
 .afterward { display: flex; gap: 10px }
-.afterward button { flex: 1; min-height: 44px }
+.afterward button { flex: 1; white-space: nowrap; min-height: 44px }
 
-/* The help. */
+progress { width: 100% }
 
-dialog.help { width: min(720px, 94vw); max-width: none; color: var(--ink); background: var(--paper); border-radius: var(--wobbly) }
+/* The dialogs. */
+
+dialog { color: var(--ink); background: var(--paper); border-radius: var(--wobbly) }
+dialog.note { width: min(400px, 94vw) }
+.note [role="alert"] { margin: 0; font-weight: 700 }
+input { user-select: text; -webkit-user-select: text }
+
+dialog.help { width: min(720px, 94vw); max-width: none }
 .help header { display: flex; align-items: center; justify-content: space-between }
 .help li { margin-bottom: 6px }
 .help dl { display: block; columns: 270px; column-gap: 32px }

@@ -1,8 +1,19 @@
 // The homemade pictures that this browser keeps. Their towers and marks are in progress.stet.
+import page
 import storage
+import ./rules/album { Page }
+import ./rules/check { Approved }
+import ./rules/titles { Title }
 import ./rules/wall { Wall }
 
 // This is apart from the towers, so that hanging a picture never writes over one.
 live saved = storage.slot("leaning-pink-tower-wall", Wall())
 
 pub live pages = @saved.value.pages()
+pub live is_full = @saved.value.is_full()
+
+// Gives none if the album is full.
+pub fn hang(title: Title, approved: Approved) -> Page? {
+  id = page.uuid()
+  @saved.change(it => it.hang(id, title, approved))
+}

@@ -38,6 +38,12 @@ pub fn win_by_peeking(tab: BrowserTab) {
   expect becomes_true(20s, () => status(tab) == "Just like the picture!")
 }
 
+// Squeezes the blank page's tower dry at the slider's first pace, and waits for the try to end.
+pub fn finish_try(tab: BrowserTab) {
+  hold_squeeze(tab, 11s)
+  expect becomes_true(45s, () => tab.is_visible("Make it a picture"))
+}
+
 pub fn heading(tab: BrowserTab) -> Text { tab.texts(css(".brief h2")).join("") }
 pub fn homemade_count(tab: BrowserTab) -> Int { tab.count(css(".homemade button")) }
 pub fn status(tab: BrowserTab) -> Text { tab.texts(css(".verdict")).join("") }

@@ -137,7 +137,7 @@ pub const pictures: List<Picture> = [
 // The page after them has nothing to solve, so its `solution` is only its kit.
 pub const blank_page = Picture {
   title: "Your Own Mess",
-  note: "There's no picture this time. Here's everything in the drawer, so see what you can make.",
+  note: "There's no picture this time. Here's everything in the drawer, so see what you can make. A good mess can become a picture.",
   ceiling: 390,
   goals: [],
   solution: List.filled(6, cup(0))

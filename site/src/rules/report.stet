@@ -1,6 +1,8 @@
 // How a try is going, in words.
+import ./check { Flaw }
 import ./mix { Mix }
 import ./picture { Finding, Goal, Picture }
+import ./pieces { Piece }
 import ./run { Run }
 import ./stack { Spot, settle }
 
@@ -35,6 +37,24 @@ fn fault(goal: Goal, finding: Finding) -> Text {
     :missing => "A {goal.hue.label} cup is missing from its place."
     :fell => "A cup fell off."
     :holds(hue) => "A cup that should be {goal.hue.label} is {hue.label}."
+  }
+}
+
+// Tells a maker why a tower can't be a picture, and what might mend it.
+pub fn refusal(flaw: Flaw, stack: [Piece]) -> Text {
+  match flaw {
+    :unbuildable => "Nobody could build this from the tray, so clear the table and start again."
+    :cup_fell => "A cup fell, so give it a firmer footing."
+    :too_few_changed(count) =>
+      "{if count == 0 { "No" } else { "Only one" }} cup changed color, and a picture needs two, so tip one into another."
+    :needs_no_lean =>
+      "It needs no lean, since it also wins when it's straightened, so make a cup have to tip."
+    :loses_at(pace) =>
+      "It loses at pace {pace} of 20 on the slider, so watch it at that pace, and mend what goes wrong."
+    :too_touchy(at, slip, pace) => {
+      side = if slip < 0 { "left" } else { "right" }
+      "It loses at pace {pace} with the picked {stack[at].kind.label} a notch to the {side}, so leave more room for that slip."
+    }
   }
 }
 

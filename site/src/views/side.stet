@@ -4,9 +4,11 @@ import icons { Icon }
 import ../art/drawing
 import ../art/sheet
 import ../game
+import ../making
 import ../rules/mix { parts_per_drop }
 import ../rules/report
 import ./lettering { Lettering }
+import ./naming { Naming }
 
 pub view TapedPicture() {
   picture = game.page.picture
@@ -37,11 +39,14 @@ fn keep_painted(canvas: HTMLCanvasElement) {
 }
 
 pub view LemonControls() {
-  live status = game.complaint else report.status(game.bench.picture, game.bench.run)
+  live status = game.complaint else making.remark else report.status(game.bench.picture, game.bench.run)
   live has_begun = game.bench.run.has_begun
 
   <section class="controls">
     <p role="status" class="verdict" class.won={game.is_won}>{@status}</p>
+    if making.step is :checking(share_done) {
+      <progress aria-label="Checking the picture" value={share_done}></progress>
+    }
     <SqueezeButton/>
     <label class="pace">
       <span>"Gently"</span>
@@ -65,7 +70,13 @@ pub view LemonControls() {
           "Next picture"<Icon name={icons.arrow_right}/>
         </button>
       }
+      if making.is_offered {
+        <button class="primary" aria-disabled={making.begin.running} on.click={making.begin()}>
+          <Icon name={icons.palette}/>"Make it a picture"
+        </button>
+      }
     </div>
+    if making.step is :naming(approved) { <Naming approved={approved}/> }
   </section>
 }
 

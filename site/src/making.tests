@@ -1,0 +1,122 @@
+// Making a picture on the blank page.
+import test_tabs { BrowserTab, becomes_true, css, role, wait }
+import ./rules/designs { fizz, hasty, nearly_straight, one_change, toppling, touchy, two_cups }
+import ./steps {
+  finish_try, heading, homemade_count, numbered_titles, open_album, open_game, status, supply,
+  tower, win_by_peeking,
+}
+
+with test_tabs
+
+fn pass_check(tab: BrowserTab) {
+  tab.click("Make it a picture")
+  expect becomes_true(10s, () => tab.is_visible("Hang it up"))
+}
+
+fn name_it(tab: BrowserTab, title: Str) {
+  tab.type("Title", title)
+  tab.press("enter")
+}
+
+test "a tower becomes a picture that opens unsolved and empty, and the blank page keeps it" {
+  set_time_limit(120s)
+  tab = open_album([], mess: two_cups)
+  (built, other) = (tower(tab), open_game())
+  expect not tab.is_visible("Make it a picture")
+  finish_try(tab)
+  pass_check(tab)
+  for (typed, problem) in [
+    ("   ", "Give your picture a title."),
+    ("é".repeat(31), "A title can have 30 characters, and this has 31."),
+  ] {
+    name_it(tab, typed)
+    expect tab.texts(css("dialog p")) == [problem] and homemade_count(tab) == 0
+  }
+
+  name_it(tab, "  Zoë's 2 cups ")
+  expect heading(tab) == "Zoë's 2 cups" and tab.count(css(".brief h2 svg")) == 0
+  expect tab.name_of(css(".taped canvas")) == "A child's picture of cups. From the top: pink, pink"
+  expect tab.is_visible("Add cup, 2 left") and tab.texts(css(".supply b")) == ["2", "2"]
+  expect tower(tab) == "An empty table" and tab.count(css(".album .solved")) == 0
+  expect status(tab) == "Stand a cup in each dashed outline: 2 to go."
+  wait(400ms)
+  expect other.is_visible("Zoë's 2 cups, picture 15") and heading(other) == "Your Own Mess"
+  tab.reload()
+  expect heading(tab) == "Zoë's 2 cups"
+  tab.click("Your Own Mess")
+  expect tower(tab) == built
+}
+
+test "making and winning another Fizz! leaves picture 7 as it was" {
+  set_time_limit(120s)
+  tab = open_album([], mess: fizz)
+  tab.click("Fizz!")
+  tab.click(supply("cork"))
+  tab.click("Your Own Mess")
+  finish_try(tab)
+  pass_check(tab)
+  name_it(tab, "Fizz!")
+  expect tab.texts(css(".supply")) == ["cup 4", "cork 1", "soda 1"]
+  win_by_peeking(tab)
+  tab.click("Fizz!")
+  expect tower(tab) == "cork at 0, 0" and tab.texts(css(".album .solved")) == ["15"]
+}
+
+test "a tower that's refused gets a sentence, and stays as it was" {
+  set_time_limit(120s)
+  (mess, reason) = each(
+    (toppling, "A cup fell, "),
+    (one_change, "Only one cup changed color, "),
+    (nearly_straight, "It needs no lean, "),
+    (hasty, "It loses at pace 1 of 20 "),
+    (touchy, "It loses at pace 1 with the picked cork a notch to the right, "),
+  )
+
+  tab = open_album([], mess: mess)
+  built = tower(tab)
+  finish_try(tab)
+  tab.click("Make it a picture")
+  wait(5s)
+  expect status(tab).starts_with(reason) and homemade_count(tab) == 0
+  expect tab.is_visible(role(:group, "The selected cork")) == (mess == touchy)
+  tab.click("Try again")
+  expect status(tab) == "Build whatever you like, and then squeeze." and tower(tab) == built
+}
+
+test "a check shows its progress, and a change, a retry or a turn of the page abandons it" {
+  set_time_limit(120s)
+  tab = open_album([], mess: two_cups)
+  finish_try(tab)
+  tab.click("Make it a picture")
+  wait(200ms)
+  expect status(tab) == "Checking that it's a fair puzzle…"
+  expect 0.1 < (tab.attribute(css("progress"), "value")?.to_float() else 0.0) < 0.9
+  match each("change", "retry", "turn", "another tab") {
+    "change" => tab.click(supply("cork"))
+    "retry" => tab.click("Try again")
+    "turn" => tab.click("First Blush")
+    else => tab.store(:local, "leaning-pink-tower", `{}`)
+  }
+
+  wait(3s)
+  expect tab.count(css("progress, dialog")) == 0 and homemade_count(tab) == 0
+}
+
+test "a 31st picture is refused, even if the album fills up while it's being named" {
+  set_time_limit(120s)
+  tab = open_album(numbered_titles(29), mess: two_cups)
+  other = open_game()
+  for maker in [tab, other] {
+    finish_try(maker)
+    pass_check(maker)
+  }
+
+  name_it(other, "Thirtieth")
+  name_it(tab, "One too many")
+  full = "The album is full, so take one of its 30 homemade pictures down to make room."
+  expect tab.texts(css("dialog p")) == [full]
+  tab.click("Cancel")
+  tab.click("Make it a picture")
+  expect status(tab) == full and homemade_count(tab) == 30
+  expect tab.is_visible("No. 1, picture 15") and tab.is_visible("Thirtieth, picture 44")
+}
