@@ -165,6 +165,7 @@ button.primary { --crayon: #ffb9d7 }
 
 .brief { grid-area: brief; display: grid; gap: 6px; align-content: start }
 .brief p { margin: 0 }
+.keepsake { display: flex; flex-wrap: wrap; gap: 6px 8px }
 
 .taped {
   position: relative;
@@ -221,6 +222,7 @@ progress { width: 100% }
 
 dialog { color: var(--ink); background: var(--paper); border-radius: var(--wobbly) }
 dialog.note { width: min(400px, 94vw) }
+dialog h2 { overflow-wrap: anywhere }
 .note [role="alert"] { margin: 0; font-weight: 700 }
 input { user-select: text; -webkit-user-select: text }
 
@@ -242,6 +244,7 @@ dialog.help { width: min(720px, 94vw); max-width: none }
   main { grid-template: "brief" "stage" "tray" "controls" / minmax(0, 1fr); gap: 8px }
   .brief { grid-template: auto 1fr / min(32%, 170px) minmax(0, 1fr); gap: 2px 14px; font-size: 14px }
   .taped { grid-row: span 2; align-self: start; margin: 4px 0 }
+  .keepsake { grid-column: 1 / -1 }
   .controls { gap: 4px }
   .album { order: 1; flex: 1 0 100%; min-width: 0; padding: 8px; overflow-x: auto }
   .album.homemade { justify-content: start; margin: -14px 0 4px }

@@ -1,4 +1,5 @@
 import icons { Icon }
+import widgets/dialog
 import widgets/tooltips
 import ./commands
 import ./game
@@ -11,6 +12,9 @@ import ./views/lettering { Lettering }
 import ./views/side { LemonControls, TapedPicture }
 import ./views/stage { Stage }
 import ./views/tray { Tray }
+
+// A picture is only ever taken down after a yes.
+claim before homemade.take_down(_) { dialog.confirm returned true }
 
 view Page() {
   <div
@@ -42,6 +46,7 @@ view Page() {
       <Tray/>
       <LemonControls/>
     </main>
+    <dialog.ConfirmDialog/>
     <tooltips.Tooltips/>
   </div>
 }

@@ -54,6 +54,12 @@ pub fn turn_by(count: Int) {
   turn_to(@pages[((@position else return) + count).floor_mod(@pages.size)])
 }
 
+task leave_a_picture_that_is_taken_down {
+  run while @position is none
+
+  turn_to(our_pages.last() else panic("the blank page is the last of ours"))
+}
+
 live saved_tower = progress.tower_for(@page.id)
 
 task follow_other_tabs {

@@ -1,6 +1,7 @@
 // The homemade pictures that this browser keeps. Their towers and marks are in progress.stet.
 import page
 import storage
+import ./progress
 import ./rules/album { Page }
 import ./rules/check { Approved }
 import ./rules/titles { Title }
@@ -16,4 +17,9 @@ pub live is_full = @saved.value.is_full()
 pub fn hang(title: Title, approved: Approved) -> Page? {
   id = page.uuid()
   @saved.change(it => it.hang(id, title, approved))
+}
+
+pub fn take_down(id: Str) {
+  @saved.change(it => it.take_down(id))
+  progress.forget(id)
 }

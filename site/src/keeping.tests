@@ -1,6 +1,9 @@
 // Homemade pictures in the album.
 import test_tabs { css, wait }
-import ./steps { heading, numbered_titles, open_album, supply, tower, win_by_peeking }
+import ./steps {
+  drops_left, heading, hold_squeeze, homemade_count, numbered_titles, open_album, open_game, supply,
+  take_down, tower, win_by_peeking,
+}
 
 with test_tabs
 
@@ -58,4 +61,52 @@ test "the bracket keys turn the pages, and go round at the ends" {
   tab.press_in("First Blush", "enter")
   tab.press("[")
   expect heading(tab) == "No. 30"
+}
+
+test "a picture is taken down only after a yes, with its tower and mark, and ours can't be" {
+  set_time_limit(120s)
+  tab = open_album(["Fizz!"])
+  cup = `[{"kind":"cup","x":8}]`
+  saved = `{"solved":["id 0","Fizz!"],"towers":{"id 0":` + cup + `,"Fizz!":` + cup + `}}`
+  tab.store(:local, "leaning-pink-tower", saved)
+  tab.click("Fizz!, picture 15, solved")
+  tab.click("Take it down")
+  tab.click("Keep it")
+  expect homemade_count(tab) == 1 and tower(tab) == "purple cup at 8, 0"
+  take_down(tab)
+  expect heading(tab) == "Your Own Mess" and not tab.is_visible("Take it down")
+  tab.reload()
+  expect homemade_count(tab) == 0 and heading(tab) == "Your Own Mess"
+  expect tab.stored(:local, "leaning-pink-tower")?.contains("id 0") == false
+  tab.click("Fizz!, solved")
+  expect tower(tab) == "purple cup at 8, 0" and not tab.is_visible("Take it down")
+}
+
+test "a take-down sends a tab that showed it to the blank page, and leaves a later picture's alone" {
+  set_time_limit(120s)
+  tab = open_album(numbered_titles(3))
+  (same, later) = (open_game(), open_game())
+  for viewer in [tab, same] { viewer.click("No. 1, picture 15") }
+  later.click("No. 2, picture 16")
+  later.click(supply("cup"))
+  hold_squeeze(later, 1s)
+  left = drops_left(later)
+
+  // The second tab's question is about No. 1, even though that has gone when it's answered.
+  same.click("Take it down")
+  take_down(tab)
+  wait(400ms)
+  same.click("Yes, take it down")
+  wait(400ms)
+  expect heading(same) == "Your Own Mess" and heading(later) == "No. 2"
+  expect drops_left(later) == left and not later.is_disabled("Undo")
+  later.click(supply("cork"))
+  wait(400ms)
+  for (name, built) in [
+    ("No. 2, picture 15", "cork at -44, 0; purple cup at 0, 0"),
+    ("No. 3, picture 16", "An empty table"),
+  ] {
+    tab.click(name)
+    expect tower(tab) == built
+  }
 }

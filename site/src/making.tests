@@ -3,7 +3,7 @@ import test_tabs { BrowserTab, becomes_true, css, role, wait }
 import ./rules/designs { fizz, hasty, nearly_straight, one_change, toppling, touchy, two_cups }
 import ./steps {
   finish_try, heading, homemade_count, numbered_titles, open_album, open_game, status, supply,
-  tower, win_by_peeking,
+  take_down, tower, win_by_peeking,
 }
 
 with test_tabs
@@ -47,7 +47,7 @@ test "a tower becomes a picture that opens unsolved and empty, and the blank pag
   expect tower(tab) == built
 }
 
-test "making and winning another Fizz! leaves picture 7 as it was" {
+test "making, winning and taking down another Fizz! leaves picture 7 as it was" {
   set_time_limit(120s)
   tab = open_album([], mess: fizz)
   tab.click("Fizz!")
@@ -60,6 +60,10 @@ test "making and winning another Fizz! leaves picture 7 as it was" {
   win_by_peeking(tab)
   tab.click("Fizz!")
   expect tower(tab) == "cork at 0, 0" and tab.texts(css(".album .solved")) == ["15"]
+  tab.click("Fizz!, picture 15, solved")
+  take_down(tab)
+  tab.click("Fizz!")
+  expect tower(tab) == "cork at 0, 0" and tab.count(css(".album .solved")) == 0
 }
 
 test "a tower that's refused gets a sentence, and stays as it was" {
@@ -119,4 +123,9 @@ test "a 31st picture is refused, even if the album fills up while it's being nam
   tab.click("Make it a picture")
   expect status(tab) == full and homemade_count(tab) == 30
   expect tab.is_visible("No. 1, picture 15") and tab.is_visible("Thirtieth, picture 44")
+  take_down(other)
+  wait(400ms)
+  pass_check(tab)
+  name_it(tab, "Room again")
+  expect homemade_count(tab) == 30 and tab.is_visible("Room again, picture 44")
 }

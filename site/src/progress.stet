@@ -13,6 +13,11 @@ data Progress {
 
 Progress is Json
 
+fn Progress.forget(edit self, id: Str) {
+  @solved.retain(other => other != id)
+  @towers.retain((other, _) => other != id)
+}
+
 live saved = storage.slot("leaning-pink-tower", Progress {})
 
 // Of two tabs that save one slot at the same moment, one can lose its change. This has a slot of its
@@ -33,3 +38,4 @@ pub fn tower_for(id: Str) -> List<Piece> { @saved.value.towers.get(id) else [] }
 pub fn note_open(id: Str) { @open_page.set(id) }
 pub fn note_tower(id: Str, stack: [Piece]) { @saved.change(it => it.towers[id] = stack) }
 pub fn note_solved(id: Str) { @saved.change(it => if not it.solved.has(id) { it.solved.push(id) }) }
+pub fn forget(id: Str) { @saved.change(it => it.forget(id)) }

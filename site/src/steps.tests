@@ -44,6 +44,11 @@ pub fn finish_try(tab: BrowserTab) {
   expect becomes_true(45s, () => tab.is_visible("Make it a picture"))
 }
 
+pub fn take_down(tab: BrowserTab) {
+  tab.click("Take it down")
+  tab.click("Yes, take it down")
+}
+
 pub fn heading(tab: BrowserTab) -> Text { tab.texts(css(".brief h2")).join("") }
 pub fn homemade_count(tab: BrowserTab) -> Int { tab.count(css(".homemade button")) }
 pub fn status(tab: BrowserTab) -> Text { tab.texts(css(".verdict")).join("") }

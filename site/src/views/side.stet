@@ -7,6 +7,7 @@ import ../game
 import ../making
 import ../rules/mix { parts_per_drop }
 import ../rules/report
+import ./keepsake { KeepsakeTools }
 import ./lettering { Lettering }
 import ./naming { Naming }
 
@@ -28,6 +29,7 @@ pub view TapedPicture() {
       <h2><Lettering words={picture.title}/></h2>
     }
     <p>{picture.note}</p>
+    if game.page.is_homemade() { <KeepsakeTools page={game.page}/> }
   </section>
 }
 
