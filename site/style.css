@@ -165,7 +165,8 @@ button.primary { --crayon: #ffb9d7 }
 
 .brief { grid-area: brief; display: grid; gap: 6px; align-content: start }
 .brief p { margin: 0 }
-.keepsake { display: flex; flex-wrap: wrap; gap: 6px 8px }
+.keepsake { display: flex; flex-wrap: wrap; gap: 4px 8px }
+.keepsake p, .keepsake input { flex: 1 0 100% }
 
 .taped {
   position: relative;

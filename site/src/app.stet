@@ -6,12 +6,16 @@ import ./game
 import ./homemade
 import ./progress
 import ./rules/album { our_pages, pictures }
+import ./sharing { BrowserCopier, Copier }
 import ./sound
+import ./views/arrival { Arrival }
 import ./views/help { Help }
 import ./views/lettering { Lettering }
 import ./views/side { LemonControls, TapedPicture }
 import ./views/stage { Stage }
 import ./views/tray { Tray }
+
+with Copier = BrowserCopier {}
 
 // A picture is only ever taken down after a yes.
 claim before homemade.take_down(_) { dialog.confirm returned true }
@@ -46,6 +50,7 @@ view Page() {
       <Tray/>
       <LemonControls/>
     </main>
+    <Arrival/>
     <dialog.ConfirmDialog/>
     <tooltips.Tooltips/>
   </div>

@@ -4,6 +4,7 @@ import storage
 import ./progress
 import ./rules/album { Page }
 import ./rules/check { Approved }
+import ./rules/link { Titled }
 import ./rules/titles { Title }
 import ./rules/wall { Wall }
 
@@ -13,10 +14,18 @@ live saved = storage.slot("leaning-pink-tower-wall", Wall())
 pub live pages = @saved.value.pages()
 pub live is_full = @saved.value.is_full()
 
+pub fn find(titled: Titled) -> Page? { @saved.value.find(titled) }
+
 // Gives none if the album is full.
 pub fn hang(title: Title, approved: Approved) -> Page? {
   id = page.uuid()
   @saved.change(it => it.hang(id, title, approved))
+}
+
+// The same as `hang`, unless another tab has just hung this very picture.
+pub fn hang_once(title: Title, approved: Approved) -> Page? {
+  (id, titled) = (page.uuid(), Titled { title, design: approved.design })
+  @saved.change(it => it.find(titled) else it.hang(id, title, approved))
 }
 
 pub fn take_down(id: Str) {

@@ -3,6 +3,8 @@ import json { Json }
 import ./album { Page }
 import ./check { Approved }
 import ./link { Titled }
+import ./picture { Picture }
+import ./stack { settle }
 import ./titles { Title }
 
 pub const most_pictures = 30
@@ -28,6 +30,21 @@ fn Hung.page(self) -> Page? {
 pub fn Wall.pages(self) -> List<Page> { @hung.filter_map(it => it.page()) }
 
 pub fn Wall.is_full(self) -> Bool { @pages().size >= most_pictures }
+
+// The first picture with this title and design, which has to be a buildable one.
+pub fn Wall.find(self, titled: Titled) -> Page? {
+  wanted = titled.design.picture(title: titled.title)
+  @pages().first_where(page => are_alike(page.picture, wanted))
+}
+
+// One tower can be put together in several orders, so this goes by where its pieces stand.
+fn are_alike(a: Picture, b: Picture) -> Bool {
+  (ours, theirs) = (settle(a.solution), settle(b.solution))
+  a.title == b.title
+    and ours.size == theirs.size
+    and ours.all(spot => theirs.any(other => other.piece == spot.piece and other.base == spot.base))
+    and a.goals.all(goal => b.goals.has(goal))
+}
 
 // Gives none if there's no room. No picture may ever have had this id before.
 pub fn Wall.hang(edit self, id: Str, title: Title, approved: Approved) -> Page? {

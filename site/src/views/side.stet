@@ -29,7 +29,7 @@ pub view TapedPicture() {
       <h2><Lettering words={picture.title}/></h2>
     }
     <p>{picture.note}</p>
-    if game.page.is_homemade() { <KeepsakeTools page={game.page}/> }
+    <KeepsakeTools page={game.page}/>
   </section>
 }
 
