@@ -248,7 +248,8 @@ dialog.help { width: min(720px, 94vw); max-width: none }
   .keepsake { grid-column: 1 / -1 }
   .controls { gap: 4px }
   .album { order: 1; flex: 1 0 100%; min-width: 0; padding: 8px; overflow-x: auto }
-  .album.homemade { justify-content: start; margin: -14px 0 4px }
+  .kitchen:has(.homemade) .album { flex-wrap: wrap }
+  .album.homemade { justify-content: start; margin: -20px 0 4px }
   .album button { flex: none }
   .supply { flex-basis: 56px; width: 56px; padding-inline: 1px }
   .supply small { font-size: 11px }

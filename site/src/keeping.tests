@@ -35,7 +35,7 @@ test "the last picture has no next one" {
   expect not tab.is_visible("Next picture")
 }
 
-test "all thirty are in view on a phone, and so is the whole of a wide title" {
+test "all of a full album is in view on a phone, and so is the whole of a wide title" {
   set_time_limit(120s)
   widest = "W".repeat(30)
   tab = open_album(numbered_titles(29) + [widest])
@@ -43,8 +43,8 @@ test "all thirty are in view on a phone, and so is the whole of a wide title" {
   tab.resize(width, 740)
   tab.click("{widest}, picture 44")
   wait(400ms)
-  boxes = tab.bounding_boxes(css(".homemade button"))
-  expect boxes.size == 30
+  boxes = tab.bounding_boxes(css(".album button"))
+  expect boxes.size == 45
   expect boxes.all(box => box.x >= 0.0 and box.x + box.width <= F64(width) and box.width >= 30.0)
   expect heading(tab) == widest and not tab.overflows_horizontally(css(".brief h2"))
   expect not tab.overflows_horizontally(css("html"))

@@ -1,8 +1,10 @@
 import random
 import ./album { blank_page }
 import ./attempts { Attempt, exact, slipped }
+import ./build { left_over, supplies }
 import ./designs {
   at, cork, cup, design_of, fizz, hasty, nearly_straight, one_change, outcome_of, touchy, two_cups,
+  whole_drawer,
 }
 import ./mix { Hue }
 
@@ -13,6 +15,12 @@ fn flaw_of(stack: [Piece]) -> Flaw? {
 test "a tower that leans and forgives is passed as it is" {
   design = design_of(each(two_cups, fizz))
   expect outcome_of(design) == :passed(Approved { design })
+}
+
+test "a tower of the whole drawer can pass" {
+  set_time_limit(120s)
+  expect supplies(blank_page).all(supply => left_over(supply, blank_page, whole_drawer) == 0)
+  expect flaw_of(whole_drawer) is none
 }
 
 test "a tower is refused for the first thing that's wrong with it" {

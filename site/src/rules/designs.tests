@@ -17,6 +17,14 @@ pub const nearly_straight: List<Piece> = [cup(-72), cup(72), cup(0), soda_cup(4)
 pub const hasty: List<Piece> = [cork(32), cup(-12), cup(76), cork(-36), cup(-24)]
 pub const touchy: List<Piece> = [cork(-28), cup(-20), cup(52)]
 
+// The first tower, with everything else in the drawer standing around it.
+pub const whole_drawer: List<Piece> = two_cups
+  + [soda_cup(188), soda_cup(264), soda_cup(340), cup(188), cup(264), cup(340), cup(-108)]
+  + List.filled(3, at(:ruler, -260))
+  + [at(:spoon, -300), at(:spoon, -300), at(:sponge, -188), at(:sponge, -188)]
+  + [at(:teapot, -300), at(:teapot, -188)]
+  + List.filled_by(12, i => cork(188 + 76 * (i % 3)))
+
 pub fn design_of(stack: [Piece]) -> Design {
   Design.left_by(play(stack, 10)) else panic("a cup fell")
 }
