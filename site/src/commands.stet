@@ -4,7 +4,15 @@ import ./game
 import ./hand
 import ./rules/bench { Adjustment }
 
-pub type Action = next_piece | adjust(Adjustment) | put_back | let_go | undo | squeeze | retry | turn_by(Int)
+pub type Action =
+  | next_piece
+  | adjust(Adjustment)
+  | put_back
+  | let_go
+  | undo
+  | squeeze
+  | retry
+  | turn_by(Int)
 
 pub const all: List<Command<Action>> = [
   Command { id: :next_piece, label: "Pick the next piece", keys: "n" },

@@ -38,6 +38,10 @@ pub live next_page = if @position is some(at) { @pages.get(at + 1) } else { none
 fn bench_for(shown: Page) -> Bench { Bench(shown.picture, progress.tower_for(shown.id)) }
 
 pub fn turn_to(wanted: Page) {
+  claim progress.note_tower never called
+    and progress.note_solved never called
+    and progress.forget never called
+
   @put_aside[@page.id] = @bench
   @page = wanted
   @bench = @put_aside.swap_remove(wanted.id) else bench_for(wanted)

@@ -14,14 +14,23 @@ data Progress {
 Progress is Json
 
 fn Progress.forget(edit self, id: Str) {
+  claim not @solved.has(id) and not @towers.has(id)
+
+  // No other picture's tower or mark changes.
+  claim every other: Text {
+    other == id
+      or (@solved.has(other) == (old @solved).has(other)
+        and @towers.get(other) == (old @towers).get(other))
+  }
+
   @solved.retain(other => other != id)
   @towers.retain((other, _) => other != id)
 }
 
 live saved = storage.slot("leaning-pink-tower", Progress {})
 
-// Of two tabs that save one slot at the same moment, one can lose its change. This has a slot of its
-// own, so that opening a picture never writes over anyone's tower.
+// Of two tabs that save one slot at the same moment, one can lose its change. This has a slot of
+// its own, so that opening a picture never writes over anyone's tower.
 live open_page = storage.slot<Text>("leaning-pink-tower-page", "")
 
 pub live is_muted = @saved.value.is_muted
@@ -37,5 +46,9 @@ pub fn tower_for(id: Str) -> List<Piece> { @saved.value.towers.get(id) else [] }
 
 pub fn note_open(id: Str) { @open_page.set(id) }
 pub fn note_tower(id: Str, stack: [Piece]) { @saved.change(it => it.towers[id] = stack) }
-pub fn note_solved(id: Str) { @saved.change(it => if not it.solved.has(id) { it.solved.push(id) }) }
+
+pub fn note_solved(id: Str) {
+  @saved.change(it => if not it.solved.has(id) { it.solved.push(id) })
+}
+
 pub fn forget(id: Str) { @saved.change(it => it.forget(id)) }

@@ -35,6 +35,7 @@ pub fn draw(pen: Pen, run: Run, top: F64, inked: F64) {
         mood: mood(run, i),
         inked,
       })
+
       if is_standing { putty(pen, body, run.tower.bodies) }
     }
   }

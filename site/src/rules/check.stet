@@ -25,9 +25,32 @@ const slips_per_piece = 6
 
 // The first `done` tries have gone as they should.
 pub type Check { design: Design, pub readonly done: Int = 0 }
+  claim @design.is_buildable() and @design.changed_count() >= 2
+  claim 0 <= @done < first_slip + slips_per_piece * @design.solution.size
+  claim every number in 0..@done { went_well(@design, number) }
 
 // Only a check that has been through every try makes one of these.
 pub type Approved { pub readonly design: Design }
+  claim @design.is_buildable() and @design.changed_count() >= 2
+  claim needs_a_lean(@design)
+  claim every pace in 1..=20 { wins(@design, @design.solution, pace) == true }
+  claim every at in 0..@design.solution.size {
+    forgives(@design, at, -4) and forgives(@design, at, 4)
+  }
+
+spec fn needs_a_lean(design: Design) -> Bool {
+  stack = straightened(design.solution)
+  wins(design, stack, 1) != true
+    and wins(design, stack, 10) != true
+    and wins(design, stack, 20) != true
+}
+
+spec fn forgives(design: Design, at: Int, slip: Int) -> Bool {
+  stack = moved(design.solution, at, slip)
+  wins(design, stack, 1) != false
+    and wins(design, stack, 10) != false
+    and wins(design, stack, 20) != false
+}
 
 pub type Outcome = unfinished(Check) | refused(Flaw) | passed(Approved)
 
@@ -41,9 +64,47 @@ pub fn Check.total(self) -> Int { first_slip + slips_per_piece * @design.solutio
 
 // Plays one more try.
 pub fn Check.advanced(self) -> Outcome {
+  claim if result is :passed(approved) { approved.design == @design }
+  claim if result is :unfinished(next) { next.design == @design and next.done == @done + 1 }
+
   if flaw_in_try(@design, @done) is some(flaw) { return :refused(flaw) }
-  if @done + 1 == @total() { return :passed(Approved { design: @design }) }
-  :unfinished(Check { design: @design, done: @done + 1 })
+  if @done + 1 < @total() {
+    return :unfinished(Check { design: @design, done: @done + 1 })
+  }
+
+  proof the_tries_leave_nothing_out(@design)
+  :passed(Approved { design: @design })
+}
+
+spec fn went_well(design: Design, number: Int) -> Bool {
+  flaw_in_try(design, number) returns _ and flaw_in_try(design, number) is none
+}
+
+proof fn the_tries_leave_nothing_out(design: Design) {
+  require every number in 0..first_slip + slips_per_piece * design.solution.size {
+    went_well(design, number)
+  }
+
+  claim needs_a_lean(design) by {
+    prove went_well(design, 0)
+    prove went_well(design, 1)
+    prove went_well(design, 2)
+  }
+
+  claim every pace in 1..=20 { wins(design, design.solution, pace) == true } by {
+    prove went_well(design, first_steady + pace - 1)
+  }
+
+  claim every at in 0..design.solution.size {
+    forgives(design, at, -4) and forgives(design, at, 4)
+  } by {
+    prove went_well(design, first_slip + 6 * at)
+    prove went_well(design, first_slip + 6 * at + 1)
+    prove went_well(design, first_slip + 6 * at + 2)
+    prove went_well(design, first_slip + 6 * at + 3)
+    prove went_well(design, first_slip + 6 * at + 4)
+    prove went_well(design, first_slip + 6 * at + 5)
+  }
 }
 
 fn flaw_in_try(design: Design, number: Int) -> Flaw? {
@@ -59,15 +120,26 @@ fn flaw_in_try(design: Design, number: Int) -> Flaw? {
 
   (at, way) = ((number - first_slip) / slips_per_piece, (number - first_slip) % slips_per_piece)
   (slip, pace) = (if way < 3 { -notch } else { notch }, sample_paces[way % 3])
-  piece = design.solution[at]
-  slipped = replaced(design.solution, at, Piece { ..piece, x: piece.x + slip }).stack
-  if wins(design, slipped, pace) == false { :too_touchy(at, slip, pace) } else { none }
+  if wins(design, moved(design.solution, at, slip), pace) == false {
+    :too_touchy(at, slip, pace)
+  } else {
+    none
+  }
 }
 
 // This is none for a tower that the table's edge or the ceiling wouldn't allow.
 fn wins(design: Design, stack: [Piece], pace: Pace) -> Bool? {
   picture = design.picture()
   if is_allowed(stack, picture) { picture.is_matched_by(play(stack, pace)) } else { none }
+}
+
+fn moved(stack: [Piece], at: Int, slip: Int) -> List<Piece> {
+  claim result.size == stack.size
+  claim every i in 0..stack.size {
+    result[i] == (if i == at { Piece { ..stack[i], x: stack[i].x + slip } } else { stack[i] })
+  }
+
+  replaced(stack, at, Piece { ..stack[at], x: stack[at].x + slip }).stack
 }
 
 // Each piece, in order, goes to the middle of the one that it stood on.

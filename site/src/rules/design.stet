@@ -33,6 +33,10 @@ pub fn Design.is_buildable(self) -> Bool {
 }
 
 pub fn Design.picture(self, title: Str = "") -> Picture {
+  claim result.title == title
+    and result.solution == @solution
+    and result.ceiling == blank_page.ceiling
+
   drawn(title, note, ceiling: blank_page.ceiling, hues: @hues, solution: @solution)
 }
 

@@ -1,5 +1,6 @@
 import ./build { left_over, supplies }
 import ./designs { at, cork, cup, design_of, fizz, one_change, soda_cup, toppling, two_cups }
+import ./jumbles { jumbles }
 import ./picture { Goal }
 import ./report
 import ./run { play }
@@ -22,6 +23,14 @@ test "a picture has the colors that its cups ended, and its tray has the soda" {
   design = design_of(fizz)
   expect design.hues == [:blue_green, :blue_green, :pink, :pink]
   expect tray(design.picture()) == ["4 cup", "1 cork", "1 baking soda"]
+}
+
+test "whatever the tower, no cup can stand in for two of its picture's cups" {
+  for solution in jumbles(blank_page) {
+    hues = List.filled(solution.count(piece => piece.kind == :cup), Hue.pink)
+    goals = Design { solution, hues }.picture().goals
+    for i, goal in goals { expect goals[..i].all(other => goal.is_clear_of(other)) }
+  }
 }
 
 test "a fallen cup leaves no design, but a fallen cork does" {

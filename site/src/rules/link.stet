@@ -20,18 +20,39 @@ const middle = 128
 
 pub data Titled { title: Title, design: Design }
 
-pub fn write(titled: Titled) -> Text {
-  bytes = to_bytes(titled)
-  codec.hex(bytes + checksum(bytes))
-}
+pub fn write(titled: Titled) -> Text { sealed(to_bytes(titled)) }
 
 // Gives none if the text is damaged. What it does give has yet to be checked.
-pub fn read(code: Str) -> Titled? {
+pub fn read(code: Str) -> Titled? { from_bytes(try unsealed(code)) }
+
+// A link gives exactly the picture that it was written from.
+pub proof fn reads_back(titled: Titled) {
+  require titled.design.is_buildable()
+
+  claim if write(titled) returns code { read(code) == titled } by {
+    prove every piece in titled.design.solution { not piece.kind.is_fixture() }
+    bytes_read_back(titled)
+    seal_comes_off(to_bytes(titled))
+  }
+}
+
+proof fn seal_comes_off(bytes: [u8]) {
+  claim unsealed(sealed(bytes)) == some(bytes) by { codec.hex_round_trip(bytes + checksum(bytes)) }
+}
+
+proof fn bytes_read_back(titled: Titled) {
+  require every piece in titled.design.solution { piece.x % notch == 0 and piece.hung_at == 0 }
+
+  claim if to_bytes(titled) returns bytes { from_bytes(bytes) == titled }
+}
+
+fn sealed(bytes: [u8]) -> Text { codec.hex(bytes + checksum(bytes)) }
+
+fn unsealed(code: Str) -> List<u8>? {
   whole = try codec.from_hex(code)
   if whole.size < checksum_size { return none }
   bytes = whole[..whole.size - checksum_size]
-  if whole[bytes.size..] != checksum(bytes) { return none }
-  from_bytes(bytes)
+  if whole[bytes.size..] == checksum(bytes) { bytes } else { none }
 }
 
 fn checksum(bytes: [u8]) -> List<u8> {

@@ -50,6 +50,6 @@ test "a link with a forged checksum is either not read, or read as just what it 
   var bytes = to_bytes(Titled { title: "Two", design: Design { solution: two_cups, hues: [] } })
   for (at, byte) in changes { bytes[Int(at) % bytes.size] = byte }
   bytes.truncate(cut)
-  code = codec.hex(bytes + checksum(bytes))
+  code = sealed(bytes)
   if read(code) is some(titled) { expect write(titled) == code }
 }

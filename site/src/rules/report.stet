@@ -45,12 +45,10 @@ pub fn refusal(flaw: Flaw, stack: [Piece]) -> Text {
   match flaw {
     :unbuildable => "Nobody could build this from the tray, so clear the table and start again."
     :cup_fell => "A cup fell, so give it a firmer footing."
-    :too_few_changed(count) =>
-      "{if count == 0 { "No" } else { "Only one" }} cup changed color, and a picture needs two, so tip one into another."
+    :too_few_changed(count) => "{if count == 0 { "No" } else { "Only one" }} cup changed color, and a picture needs two, so tip one into another."
     :needs_no_lean =>
       "It needs no lean, since it also wins when it's straightened, so make a cup have to tip."
-    :loses_at(pace) =>
-      "It loses at pace {pace} of 20 on the slider, so watch it at that pace, and mend what goes wrong."
+    :loses_at(pace) => "It loses at pace {pace} of 20 on the slider, so watch it at that pace, and mend what goes wrong."
     :too_touchy(at, slip, pace) => {
       side = if slip < 0 { "left" } else { "right" }
       "It loses at pace {pace} with the picked {stack[at].kind.label} a notch to the {side}, so leave more room for that slip."

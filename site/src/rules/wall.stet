@@ -48,10 +48,27 @@ fn are_alike(a: Picture, b: Picture) -> Bool {
 
 // Gives none if there's no room. No picture may ever have had this id before.
 pub fn Wall.hang(edit self, id: Str, title: Title, approved: Approved) -> Page? {
+  claim (result is none) == (old self).is_full()
+  claim if result is none { identical(self, old self) }
+
+  // It goes after all the others, and both its page and its link are of just what was approved.
+  claim if result is some(page) {
+    page.id == id
+      and page.picture == approved.design.picture(title: title)
+      and page.code is some(code)
+      and link.read(code) == Titled { title, design: approved.design }
+      and @hung == old @hung + [Hung { id, code }]
+  }
+
   if @is_full() { return none }
   newest = Hung { id, code: link.write(Titled { title, design: approved.design }) }
+  proof link.reads_back(Titled { title, design: approved.design })
   @hung.push(newest)
   newest.page() else panic("a picture that has passed can be read back")
 }
 
-pub fn Wall.take_down(edit self, id: Str) { @hung.retain(it => it.id != id) }
+pub fn Wall.take_down(edit self, id: Str) {
+  claim @hung == (old @hung).filter(it => it.id != id)
+
+  @hung.retain(it => it.id != id)
+}

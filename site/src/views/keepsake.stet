@@ -19,11 +19,23 @@ pub view KeepsakeTools(page: Page) {
     <button on.click={ask_to_take_down(page)}><Icon name={icons.trash_2}/>"Take it down"</button>
     <p role="status">
       if @was_copied is some(it_was) {
-        {if it_was { "Copied. Now send it to a friend." } else { "It couldn't be copied, so here it is." }}
+        {
+          if it_was {
+            "Copied. Now send it to a friend."
+          } else {
+            "It couldn't be copied, so here it is."
+          }
+        }
       }
     </p>
     if @was_copied == false {
-      <input readonly autofocus aria-label="Link" value={sharing.address_of(code)} on.mount={element.select()}/>
+      <input
+        readonly
+        autofocus
+        aria-label="Link"
+        value={sharing.address_of(code)}
+        on.mount={element.select()}
+      />
     }
   </div>
 }

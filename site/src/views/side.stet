@@ -41,7 +41,8 @@ fn keep_painted(canvas: HTMLCanvasElement) {
 }
 
 pub view LemonControls() {
-  live status = game.complaint else making.remark else report.status(game.bench.picture, game.bench.run)
+  live status =
+    game.complaint else making.remark else report.status(game.bench.picture, game.bench.run)
   live has_begun = game.bench.run.has_begun
 
   <section class="controls">
