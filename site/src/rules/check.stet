@@ -91,9 +91,7 @@ proof fn the_tries_leave_nothing_out(design: Design) {
     prove went_well(design, 2)
   }
 
-  claim every pace in 1..=20 { wins(design, design.solution, pace) == true } by {
-    prove went_well(design, first_steady + pace - 1)
-  }
+  claim every pace in 1..=20 { wins(design, design.solution, pace) == true }
 
   claim every at in 0..design.solution.size {
     forgives(design, at, -4) and forgives(design, at, 4)

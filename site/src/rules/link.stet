@@ -32,12 +32,7 @@ pub proof fn reads_back(titled: Titled) {
   claim if write(titled) returns code { read(code) == titled } by {
     prove every piece in titled.design.solution { not piece.kind.is_fixture() }
     bytes_read_back(titled)
-    seal_comes_off(to_bytes(titled))
   }
-}
-
-proof fn seal_comes_off(bytes: [u8]) {
-  claim unsealed(sealed(bytes)) == some(bytes) by { codec.hex_round_trip(bytes + checksum(bytes)) }
 }
 
 proof fn bytes_read_back(titled: Titled) {
