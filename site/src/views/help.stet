@@ -31,6 +31,9 @@ pub view Help() {
         <li>
           "A cup that's off balance leans as it gets heavy, pours, and recovers. A straight one only dribbles down its own side."
         </li>
+        <li>
+          "The pencil opens a blank page. Build and squeeze a tower there, and you can make it a picture to send to a friend."
+        </li>
       </ol>
       <shortcuts.Sheet commands={commands.all}/>
     </dialog.Dialog>
