@@ -125,9 +125,10 @@ fn flaw_in_try(design: Design, number: Int) -> Flaw? {
   }
 }
 
-// This is none for a tower that the table's edge or the ceiling wouldn't allow.
+// This is none for a tower that the blank page's edge or ceiling wouldn't allow. A smaller table
+// would skip more towers, and so pass designs that this one refuses.
 fn wins(design: Design, stack: [Piece], pace: Pace) -> Bool? {
-  picture = design.picture()
+  picture = design.picture_as_built()
   if is_allowed(stack, picture) { picture.is_matched_by(play(stack, pace)) } else { none }
 }
 

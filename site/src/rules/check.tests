@@ -7,6 +7,7 @@ import ./designs {
   whole_drawer,
 }
 import ./mix { Hue }
+import ./picture { Picture }
 
 fn flaw_of(stack: [Piece]) -> Flaw? {
   if outcome_of(design_of(stack)) is :refused(flaw) { flaw } else { none }
@@ -61,9 +62,18 @@ test "a straightened tower that's past the table's edge is skipped" {
   expect flaw_of(stack) != :needs_no_lean
 }
 
+test "a tower that only its picture's small table would skip still counts against it" {
+  (spooned, at_the_edge) =
+    (nearly_straight + [cork(188), at(:spoon, 184)], [cup(220), cork(132), cup(140)])
+  expect not is_allowed(straightened(spooned), design_of(spooned).picture())
+  expect flaw_of(spooned) == :needs_no_lean
+  expect not is_allowed(moved(at_the_edge, 0, 4), design_of(at_the_edge).picture())
+  expect flaw_of(at_the_edge) == :too_touchy(0, 4, 1)
+}
+
 // The ticket's rules 2 to 5, by way of the tries that our own pictures are proved by.
 fn first_broken_rule(design: Design) -> Int? {
-  picture = design.picture()
+  picture = Picture { ..design.picture(), ceiling: blank_page.ceiling }
   cups = design.solution.filter(piece => piece.kind == :cup)
   began = cups.map(piece => if piece.has_soda { Hue.blue_green } else { Hue.purple })
   if List.filled_by(cups.size, i => i).count(i => design.hues[i] != began[i]) < 2 { return 2 }

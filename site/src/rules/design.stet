@@ -5,6 +5,7 @@ import ./mix { Hue }
 import ./picture { Picture }
 import ./pieces { Piece, notch }
 import ./run { Run }
+import ./tables
 import ./vessels
 
 const note = "This one is homemade. Its tray has just what its maker used."
@@ -32,7 +33,15 @@ pub fn Design.is_buildable(self) -> Bool {
     and @hues.size == @cups().size
 }
 
+// The picture as it's played, on the smallest table that will do.
 pub fn Design.picture(self, title: Str = "") -> Picture {
+  claim result.title == title and result.solution == @solution
+
+  tables.on_smallest(@picture_as_built(title: title))
+}
+
+// The picture on the blank page's table, where it's checked.
+pub fn Design.picture_as_built(self, title: Str = "") -> Picture {
   claim result.title == title
     and result.solution == @solution
     and result.ceiling == blank_page.ceiling

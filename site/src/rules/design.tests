@@ -14,7 +14,7 @@ test "a picture has each cup where it was built, and any tower that matches it w
   expect picture.goals
     == [Goal { x: 48, base: 0, hue: :pink }, Goal { x: -24, base: 96, hue: :pink }]
   expect tray(picture) == ["2 cup", "2 cork"] and picture.solution == two_cups
-  expect picture.ceiling == blank_page.ceiling and picture.fixtures() == []
+  expect picture.ceiling == 200 and picture.fixtures() == []
   expect picture.is_matched_by(play([cup(20)] + two_cups[1..], 10))
   expect report.status(picture, play(two_cups[..3] + [cup(-44)], 10)).contains("1 of 2 right")
 }

@@ -11,6 +11,9 @@ pub fn soda_cup(x: Int) -> Piece { Piece { kind: :cup, x, has_soda: true } }
 
 pub const two_cups: List<Piece> = [cup(48), cork(-48), cork(-44), cup(-24)]
 pub const fizz: List<Piece> = [cup(-72), cup(72), soda_cup(0), cork(-76), cup(-52)]
+pub const four_cups: List<Piece> = [cup(-64), cup(60), cup(44), cup(8)]
+pub const three_corks: List<Piece> = [cup(48), cork(-48), cork(-48), cork(-44), cup(-24)]
+pub const lofty: List<Piece> = [cup(52), cup(-48), cup(-48), cork(-48), cork(-48), cup(-24)]
 pub const toppling: List<Piece> = [cork(-32), cup(-24), cup(28)]
 pub const one_change: List<Piece> = [cup(0), cup(0)]
 pub const nearly_straight: List<Piece> = [cup(-72), cup(72), cup(0), soda_cup(4)]

@@ -19,6 +19,9 @@ pub fn Picture.fixtures(self) -> List<Piece> { @solution.filter(piece => piece.k
 // How far the table goes on each side of its middle.
 pub fn Picture.reach(self) -> Int { (@ceiling + 180) * 2 / 3 }
 
+// The same cups and kit on another table.
+pub fn Picture.under(self, ceiling: Int) -> Picture { Picture { ..self, ceiling } }
+
 // The blank page at the end has no cups to match.
 pub fn Picture.is_blank(self) -> Bool { @goals.is_empty() }
 

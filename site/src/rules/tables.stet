@@ -1,0 +1,33 @@
+// The tables that a homemade picture can be played on. Each goes by its ceiling, from which its
+// edges follow.
+import ./build { is_allowed }
+import ./picture { Goal, Picture }
+import ./pieces { Kind }
+
+// These are the tables of picture 1, picture 3 and the blank page.
+pub const small = 200
+pub const middling = 290
+pub const great = 390
+
+// A drawn cup's top is at least this far below the ceiling of any but the great table.
+const headroom = 20
+
+// The same picture on the smallest table that will do.
+pub fn on_smallest(picture: Picture) -> Picture {
+  for ceiling in [small, middling] {
+    if will_do(picture.under(ceiling)) { return picture.under(ceiling) }
+  }
+
+  picture.under(great)
+}
+
+// The drawing has only the cups, and a cork or a ruler may stand further out or higher than they
+// do.
+fn will_do(picture: Picture) -> Bool {
+  picture.goals.all(goal => has_room(goal, picture)) and is_allowed(picture.solution, picture)
+}
+
+fn has_room(goal: Goal, picture: Picture) -> Bool {
+  goal.x.abs() + Kind.cup.width / 2 <= picture.reach()
+    and goal.base + Kind.cup.height + headroom <= picture.ceiling
+}
