@@ -7,6 +7,7 @@ import ./rules/body { tick }
 import ./rules/build { Supply }
 import ./rules/run { Pace }
 import ./rules/stack { Placed }
+import ./rules/tables
 
 const no_room = "That won't fit there."
 const no_vessel = "Soda goes in a cup, a spoon or a teapot. Drag it to one, or pick one first."
@@ -35,7 +36,16 @@ pub live is_dry = @bench.run.liquids.lemon.volume() == 0
 live position = @pages.find_where(it => it.id == @page.id)
 pub live next_page = if @position is some(at) { @pages.get(at + 1) } else { none }
 
-fn bench_for(shown: Page) -> Bench { Bench(shown.picture, progress.tower_for(shown.id)) }
+// Every homemade picture once had the great table, so its saved tower may not fit its own.
+fn bench_for(shown: Page) -> Bench {
+  spare_ceilings: List<Int> = if shown.is_homemade() {
+    tables.larger_than(shown.picture.ceiling)
+  } else {
+    []
+  }
+
+  Bench(shown.picture, progress.tower_for(shown.id), spare_ceilings: spare_ceilings)
+}
 
 pub fn turn_to(wanted: Page) {
   claim progress.note_tower never called

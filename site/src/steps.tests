@@ -1,6 +1,6 @@
 // The things that a person does on the page, for its tests to share.
 import json
-import test_tabs { BrowserTab, becomes_true, css, open_blank_tab, open_tab, wait }
+import test_tabs { BrowserTab, TestColor, becomes_true, css, open_blank_tab, open_tab, wait }
 import ./rules/designs { approved, two_cups }
 import ./rules/pieces { Piece }
 import ./rules/titles { Title }
@@ -26,6 +26,41 @@ pub fn open_album(titles: [Title], mess: [Piece] = []) -> BrowserTab {
   tab.set_frame_rate(5)
   wait(400ms)
   tab
+}
+
+// The first small picture's link, as the page wrote it when every picture had the great table.
+pub const old_link = "010402000101008c74757a0000000000005a6fc3ab277320322063757073b5c3b6c1"
+
+// Opens that picture in an album of that time, where it's solved and has this tower.
+pub fn open_old_album(built: [Piece]) -> BrowserTab {
+  tab = open_blank_tab()
+  tab.store(:local, "leaning-pink-tower-wall", `{"hung":[{"id":"old","code":"` + old_link + `"}]}`)
+  towers = `{"old":` + json.encode<List<Piece>>(built) + `}`
+  tab.store(:local, "leaning-pink-tower", `{"solved":["old"],"towers":` + towers + `}`)
+  tab.visit("/")
+  tab.set_frame_rate(5)
+  tab.click("Zoë's 2 cups, picture 15, solved")
+  wait(400ms)
+  tab
+}
+
+// Some pixels of the kitchen behind the tower, which tell one table from another.
+pub fn kitchen(tab: BrowserTab) -> List<TestColor> {
+  wait(400ms)
+  canvas = css(".stage canvas:first-child")
+  box = tab.bounding_box(canvas)
+  List.filled_by(5, i => tab.color_at(canvas, 0.9 * box.width, (0.15 + 0.19 * F64(i)) * box.height))
+}
+
+// The kitchen on our pages with the small, the middling and the great table.
+pub fn our_kitchens(tab: BrowserTab) -> (List<TestColor>, List<TestColor>, List<TestColor>) {
+  seen = ["First Blush", "Zig and Zag", "Your Own Mess"].map(title => {
+    tab.click(title)
+    kitchen(tab)
+  })
+
+  expect seen[0] != seen[1] and seen[1] != seen[2] and seen[2] != seen[0]
+  (seen[0], seen[1], seen[2])
 }
 
 pub fn numbered_titles(count: Int) -> List<Title> { List.filled_by(count, i => "No. {i + 1}") }

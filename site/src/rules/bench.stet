@@ -12,16 +12,21 @@ pub type Bench {
   pub readonly run: Run,
   pub readonly selected: Int? = none,
   history: undo.History<List<Piece>>,
+  // The picture is on the first of these tables that holds the stack.
+  ceilings: List<Int>,
 }
   claim is_allowed(@stack, @picture)
+  claim first_to_hold(@stack, @picture, @ceilings) == @picture.ceiling
   claim @run.is_of(@stack)
 
   // Whatever is spilled lies on the part of the table that the player sees.
   claim @run.liquids.reach == @picture.reach()
   claim every puddle in @run.liquids.puddles { puddle.is_within(@picture.reach()) }
 
-// Starts from a stack that was saved, or from a clear table if that stack isn't allowed.
-pub fn Bench.new(picture: Picture, saved: [Piece]) -> Bench {
+// Starts from a stack that was saved, or from a clear table if that stack isn't allowed. One that's
+// too large for the picture's table borrows one of the `spare_ceilings`, for as long as it needs
+// to.
+pub fn Bench.new(picture: Picture, saved: [Piece], spare_ceilings: [Int] = []) -> Bench {
   require is_allowed(picture.fixtures(), picture)
 
   claim result.run.is_fresh()
@@ -31,19 +36,25 @@ pub fn Bench.new(picture: Picture, saved: [Piece]) -> Bench {
     stack: picture.fixtures(),
     run: Run(picture.fixtures(), reach: picture.reach()),
     history: undo.History<List<Piece>>.new(),
+    ceilings: [picture.ceiling] + spare_ceilings,
   }
 
   _ = bench.set_stack(saved)
   bench
 }
 
+fn first_to_hold(stack: [Piece], picture: Picture, ceilings: [Int]) -> Int? {
+  ceilings.first_where(ceiling => is_allowed(stack, picture.under(ceiling)))
+}
+
 // Every change to the stack comes through here. It starts the try afresh.
 fn Bench.set_stack(edit self, stack: [Piece]) -> Bool {
   claim if result { is_allowed(@stack, @picture) } else { identical(self, old self) }
-  claim result == is_allowed(stack, old @picture)
+  claim result == any ceiling in old @ceilings { is_allowed(stack, (old @picture).under(ceiling)) }
   claim if result { @stack == stack and @run.is_fresh() }
 
-  if not is_allowed(stack, @picture) { return false }
+  ceiling = first_to_hold(stack, @picture, @ceilings) else return false
+  @picture.ceiling = ceiling
   @stack = stack
   @selected = none
   @run = Run(stack, reach: @picture.reach())
@@ -56,7 +67,7 @@ fn Bench.change(edit self, stack: [Piece]) -> ignorable Bool {
   claim if result { @stack == stack and @run.is_fresh() } else { identical(self, old self) }
 
   before = copy @stack
-  if not @set_stack(stack) { return false }
+  if not is_allowed(stack, @picture) or not @set_stack(stack) { return false }
   if @stack != before { @history.record(before) }
   true
 }

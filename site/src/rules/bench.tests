@@ -1,4 +1,6 @@
 import ./album { pages }
+import ./designs { cork, cup, design_of, two_cups }
+import ./tables
 
 test "each change can be undone, and a refused one isn't a step" {
   var bench = Bench(pages[0], [])
@@ -22,6 +24,40 @@ test "changing the tower in the middle of a squeeze starts the try again" {
 
 test "a saved tower that isn't allowed is left out" {
   expect Bench(pages[3], pages[2].solution).stack == pages[3].fixtures()
+}
+
+fn homemade_bench(saved: [Piece]) -> Bench {
+  picture = design_of(two_cups).picture()
+  Bench(picture, saved, spare_ceilings: tables.larger_than(picture.ceiling))
+}
+
+test "a saved tower that's too wide or too tall borrows the smallest table that holds it" {
+  (saved, ceiling): (List<Piece>, Int) = each(
+    ([cup(220)], 200),
+    ([cup(224)], 290),
+    ([cork(0), cork(0), cup(0), cup(0)], 290),
+    (two_cups[1..] + [cup(-348)], 390),
+  )
+
+  bench = homemade_bench(saved)
+  expect bench.stack == saved and bench.picture == design_of(two_cups).picture().under(ceiling)
+}
+
+test "a saved tower that no table would allow borrows none" {
+  saved: List<Piece> = each([cup(352)], [cup(0), cup(100), cup(300)])
+  bench = homemade_bench(saved)
+  expect bench.is_clear() and bench.picture.ceiling == 200
+}
+
+test "a borrowed table is given back as soon as the tower fits, and only Undo borrows it again" {
+  var bench = homemade_bench([cup(224)])
+  bench.select_next()
+  expect bench.adjust(:left) and bench.picture.ceiling == 200
+  expect not bench.adjust(:right) and bench.stack == [cup(220)]
+  bench.undo()
+  expect bench.stack == [cup(224)] and bench.picture.ceiling == 290
+  bench.build_solution()
+  expect bench.stack == two_cups and bench.picture.ceiling == 200
 }
 
 test "every page opens on a clear table, where only a mobile's parts hang in the air" {

@@ -21,6 +21,8 @@ pub fn on_smallest(picture: Picture) -> Picture {
   picture.under(great)
 }
 
+pub fn larger_than(ceiling: Int) -> List<Int> { [middling, great].filter(it => it > ceiling) }
+
 // The drawing has only the cups, and a cork or a ruler may stand further out or higher than they
 // do.
 fn will_do(picture: Picture) -> Bool {

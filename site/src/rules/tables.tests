@@ -6,7 +6,6 @@ import ./designs { approved, at, cork, cup, four_cups, lofty, three_corks, two_c
 import ./jumbles { jumbles }
 import ./mix { Hue }
 import ./pieces { Piece }
-import ./run { Run }
 import ./stack { settle }
 
 fn picture_of(solution: [Piece]) -> Picture {

@@ -24,7 +24,11 @@ pub view Stage() {
   live description = report.describe_tower(game.bench.run)
 
   <div class="stage">
-    <canvas key={game.page.id} aria-hidden="true" on.mount={keep_kitchen_painted(element)}></canvas>
+    <canvas
+      key={game.bench.picture.ceiling}
+      aria-hidden="true"
+      on.mount={keep_kitchen_painted(element)}
+    ></canvas>
     <canvas
       id="tower"
       role="img"
