@@ -28,7 +28,7 @@ pub fn open_album(titles: [Title], mess: [Piece] = []) -> BrowserTab {
   tab
 }
 
-// The first small picture's link, as the page wrote it when every picture had the great table.
+// The link to a picture of `two_cups`, as the page wrote it when every picture had the great table.
 pub const old_link = "010402000101008c74757a0000000000005a6fc3ab277320322063757073b5c3b6c1"
 
 // Opens that picture in an album of that time, where it's solved and has this tower.
@@ -106,17 +106,17 @@ pub fn pixel(tab: BrowserTab, x: F64, y: F64, width: F64 = small_scene) -> (F64,
   (box.width / 2.0 + x * scale, box.height - (y + 56.0) * scale)
 }
 
-pub fn point(tab: BrowserTab, x: F64, y: F64) {
-  (across, down) = pixel(tab, x, y)
+pub fn point(tab: BrowserTab, x: F64, y: F64, width: F64 = small_scene) {
+  (across, down) = pixel(tab, x, y, width: width)
   tab.point_at(css("#tower"), across, down)
 }
 
 pub fn supply(name: Str) -> Text { css(".supply[aria-label^='Add {name},']") }
 
-pub fn drag_in(tab: BrowserTab, name: Str, x: F64, y: F64) {
+pub fn drag_in(tab: BrowserTab, name: Str, x: F64, y: F64, width: F64 = small_scene) {
   tab.point_at(supply(name), 25.0, 25.0)
   tab.pointer_down()
-  point(tab, x, y)
+  point(tab, x, y, width: width)
   tab.pointer_up()
 }
 
