@@ -16,7 +16,10 @@ pub type Bench {
   ceilings: List<Int>,
 }
   claim is_allowed(@stack, @picture)
-  claim first_to_hold(@stack, @picture, @ceilings) == @picture.ceiling
+  claim @ceilings.has(@picture.ceiling)
+  claim every i, ceiling in @ceilings {
+    @ceilings[..=i].has(@picture.ceiling) or not is_allowed(@stack, @picture.under(ceiling))
+  }
   claim @run.is_of(@stack)
 
   // Whatever is spilled lies on the part of the table that the player sees.
@@ -30,6 +33,14 @@ pub fn Bench.new(picture: Picture, saved: [Piece], spare_ceilings: [Int] = []) -
   require is_allowed(picture.fixtures(), picture)
 
   claim result.run.is_fresh()
+  claim result.picture == picture.under(result.picture.ceiling)
+  claim if is_allowed(saved, picture) { result.stack == saved and result.picture == picture }
+  claim if spare_ceilings.is_empty() { result.picture == picture }
+
+  // A tower isn't lost for want of room, if any of the tables has it.
+  claim every ceiling in spare_ceilings {
+    if is_allowed(saved, picture.under(ceiling)) { result.stack == saved }
+  }
 
   var bench = Bench {
     picture,
@@ -43,17 +54,14 @@ pub fn Bench.new(picture: Picture, saved: [Piece], spare_ceilings: [Int] = []) -
   bench
 }
 
-fn first_to_hold(stack: [Piece], picture: Picture, ceilings: [Int]) -> Int? {
-  ceilings.first_where(ceiling => is_allowed(stack, picture.under(ceiling)))
-}
-
 // Every change to the stack comes through here. It starts the try afresh.
 fn Bench.set_stack(edit self, stack: [Piece]) -> Bool {
   claim if result { is_allowed(@stack, @picture) } else { identical(self, old self) }
   claim result == any ceiling in old @ceilings { is_allowed(stack, (old @picture).under(ceiling)) }
   claim if result { @stack == stack and @run.is_fresh() }
+  claim @picture == (old @picture).under(@picture.ceiling) and @ceilings == old @ceilings
 
-  ceiling = first_to_hold(stack, @picture, @ceilings) else return false
+  ceiling = @ceilings.first_where(it => is_allowed(stack, @picture.under(it))) else return false
   @picture.ceiling = ceiling
   @stack = stack
   @selected = none

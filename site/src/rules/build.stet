@@ -59,6 +59,12 @@ pub fn is_allowed(stack: [Piece], picture: Picture) -> Bool {
     and fits(settle(stack), picture)
 }
 
+pub proof fn a_larger_table_allows_as_much(stack: [Piece], smaller: Picture, larger: Picture) {
+  require smaller.solution == larger.solution and 0 <= smaller.ceiling <= larger.ceiling
+
+  claim if is_allowed(stack, smaller) { is_allowed(stack, larger) }
+}
+
 fn is_sensible(piece: Piece, picture: Picture) -> Bool {
   if piece.kind.is_fixture() { return picture.solution.has(piece) }
   furthest = furthest_x(piece.kind, picture)

@@ -2,6 +2,7 @@
 // a try at a time.
 import ./build { is_allowed, replaced }
 import ./design { Design }
+import ./picture { judged_alike }
 import ./pieces { Piece, notch }
 import ./run { Pace, play }
 import ./stack { settle }
@@ -37,6 +38,33 @@ pub type Approved { pub readonly design: Design }
   claim every at in 0..@design.solution.size {
     forgives(@design, at, -4) and forgives(@design, at, 4)
   }
+
+// What the check found on the blank page's table is true on the one that the picture is played on.
+pub proof fn holds_on_its_own_table(approved: Approved, title: Str, stack: [Piece], pace: Pace) {
+  require pace > 0
+
+  spec design = approved.design
+  claim if design.picture(title: title) returns picture {
+    is_allowed(design.solution, picture)
+  } by {
+    prove wins(design, design.solution, 1) == true
+    prove is_allowed(design.solution, design.picture_as_built())
+  }
+
+  claim if design.picture(title: title) returns picture
+      and wins(design, stack, pace) returns found {
+    if is_allowed(stack, picture) { found == picture.is_matched_by(play(stack, pace)) }
+  } by {
+    if design.picture(title: title) returns picture and wins(design, stack, pace) returns _ {
+      spec built = design.picture_as_built()
+      prove picture.goals == built.goals and picture.solution == built.solution
+      prove is_allowed(stack, built) returns _
+      build.a_larger_table_allows_as_much(stack, picture, built)
+      prove if is_allowed(stack, picture) { is_allowed(stack, built) }
+      judged_alike(picture, built, play(stack, pace))
+    }
+  }
+}
 
 spec fn needs_a_lean(design: Design) -> Bool {
   stack = straightened(design.solution)

@@ -37,16 +37,17 @@ pub fn Design.is_buildable(self) -> Bool {
 pub fn Design.picture(self, title: Str = "") -> Picture {
   claim result.title == title and result.solution == @solution
 
-  tables.on_smallest(@picture_as_built(title: title))
+  // It has the cups of the picture that was checked, so no outline moves.
+  claim result == Picture { ..@picture_as_built(), title, ceiling: result.ceiling }
+
+  tables.on_smallest(Picture { ..@picture_as_built(), title })
 }
 
 // The picture on the blank page's table, where it's checked.
-pub fn Design.picture_as_built(self, title: Str = "") -> Picture {
-  claim result.title == title
-    and result.solution == @solution
-    and result.ceiling == blank_page.ceiling
+pub fn Design.picture_as_built(self) -> Picture {
+  claim result.solution == @solution and result.ceiling == blank_page.ceiling
 
-  drawn(title, note, ceiling: blank_page.ceiling, hues: @hues, solution: @solution)
+  drawn("", note, ceiling: blank_page.ceiling, hues: @hues, solution: @solution)
 }
 
 // How many cups end another color than they came from the tray.

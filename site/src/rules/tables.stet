@@ -14,11 +14,26 @@ const headroom = 20
 
 // The same picture on the smallest table that will do.
 pub fn on_smallest(picture: Picture) -> Picture {
+  claim result == picture.under(result.ceiling)
+  claim result.ceiling
+    == (if suits(picture, 200, 253) { 200 } else if suits(picture, 290, 313) { 290 } else { 390 })
+
+  // A smaller table never takes away the solution.
+  claim if is_allowed(picture.solution, picture.under(great)) {
+    is_allowed(result.solution, result)
+  }
+
   for ceiling in [small, middling] {
     if will_do(picture.under(ceiling)) { return picture.under(ceiling) }
   }
 
   picture.under(great)
+}
+
+spec fn suits(picture: Picture, ceiling: Int, edge: Int) -> Bool {
+  is_allowed(picture.solution, picture.under(ceiling)) and every goal in picture.goals {
+    -edge <= goal.x - 32 and goal.x + 32 <= edge and goal.base + 60 <= ceiling - 20
+  }
 }
 
 pub fn larger_than(ceiling: Int) -> List<Int> { [middling, great].filter(it => it > ceiling) }
