@@ -2,7 +2,6 @@
 // a try at a time.
 import ./build { is_allowed, replaced }
 import ./design { Design }
-import ./picture { judged_alike }
 import ./pieces { Piece, notch }
 import ./run { Pace, play }
 import ./stack { settle }
@@ -56,12 +55,7 @@ pub proof fn holds_on_its_own_table(approved: Approved, title: Str, stack: [Piec
     if is_allowed(stack, picture) { found == picture.is_matched_by(play(stack, pace)) }
   } by {
     if design.picture(title: title) returns picture and wins(design, stack, pace) returns _ {
-      spec built = design.picture_as_built()
-      prove picture.goals == built.goals and picture.solution == built.solution
-      prove is_allowed(stack, built) returns _
-      build.a_larger_table_allows_as_much(stack, picture, built)
-      prove if is_allowed(stack, picture) { is_allowed(stack, built) }
-      judged_alike(picture, built, play(stack, pace))
+      build.a_larger_table_allows_as_much(stack, picture, design.picture_as_built())
     }
   }
 }

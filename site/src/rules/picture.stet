@@ -79,13 +79,6 @@ pub fn Picture.is_matched_by(self, run: Run) -> Bool {
   @goals.all(goal => goal.is_reached(run))
 }
 
-// A try gets the same verdict on any table.
-pub proof fn judged_alike(a: Picture, b: Picture, run: Run) {
-  require a.goals == b.goals
-
-  claim a.is_matched_by(run) == b.is_matched_by(run)
-}
-
 fn Goal.is_reached(self, run: Run) -> Bool {
   claim result == @has_a_true_cup(run)
 
