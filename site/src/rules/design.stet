@@ -36,6 +36,7 @@ pub fn Design.is_buildable(self) -> Bool {
 // The picture as it's played, on the smallest table that will do.
 pub fn Design.picture(self, title: Str = "") -> Picture {
   claim result.title == title and result.solution == @solution
+  claim tables.is_on_smallest(result)
 
   // It has the cups of the picture that was checked, so no outline moves.
   claim result == Picture { ..@picture_as_built(), title, ceiling: result.ceiling }

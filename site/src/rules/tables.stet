@@ -14,9 +14,7 @@ const headroom = 20
 
 // The same picture on the smallest table that will do.
 pub fn on_smallest(picture: Picture) -> Picture {
-  claim result == picture.under(result.ceiling)
-  claim result.ceiling
-    == (if suits(picture, 200, 253) { 200 } else if suits(picture, 290, 313) { 290 } else { 390 })
+  claim result == picture.under(result.ceiling) and is_on_smallest(result)
 
   // A smaller table never takes away the solution.
   claim if is_allowed(picture.solution, picture.under(great)) {
@@ -28,6 +26,11 @@ pub fn on_smallest(picture: Picture) -> Picture {
   }
 
   picture.under(great)
+}
+
+pub spec fn is_on_smallest(picture: Picture) -> Bool {
+  picture.ceiling
+    == (if suits(picture, 200, 253) { 200 } else if suits(picture, 290, 313) { 290 } else { 390 })
 }
 
 spec fn suits(picture: Picture, ceiling: Int, edge: Int) -> Bool {
