@@ -59,3 +59,62 @@ Positions below are distances from the table's middle, in the order that the pie
    of our solutions.
 6. **Should a slightly shaky tap on the tray add its piece?** A finger that slides 5 pixels on the
    button adds nothing and gets no message, though Chromium counts it as a tap. At 3 pixels it works.
+
+## 2027-01-08, a second review, at c10b2bc
+
+The code is as it was for the review above, so its two bugs still stand. Positions are given as
+they are there, and pieces are dragged from the tray in the order listed.
+
+**Tried in Chromium,** with nothing found: playing by keys as buttons become disabled; the slider
+under a second finger during a squeeze; a double tap and a held Enter on "Take it down"; a link that
+arrives while that question is open; a tab that's frozen, or brought back by Back, after another has
+changed its tower; blocked storage; a worker that won't load; plain HTTP; links with a query,
+capitals or bad escapes; very wide and right-to-left titles; dark mode; and 300 turns of the page.
+Touch and screen sizes were emulated.
+
+**Tried on the rules,** from a scratch program, which gave bug 1 and question 1. Nothing else was
+found:
+
+- About 3,000 random towers that pass the homemade check still win with their pieces in other orders
+  that give the same tower.
+- Our solutions win at pace 10 after any one press of Nudge, and in 12 rhythms of squeezing and
+  resting.
+- A search for the least lean that wins each of our pictures found none under 6 degrees.
+
+### Bugs
+
+1. **A homemade picture can pass the check, and then lose after one nudge.**
+   - Input: on the blank page, cup 4, cup -92, cork -48, cup -4, cup -44. Squeeze at pace 10, make it
+     a picture, and hang it. Press Peek and "Build it for me", which wins. Try again, pick the cup at
+     -92, press "Nudge right" once, and squeeze at pace 10.
+   - Right answer: the tower is refused for that slip, or else the picture forgives it. The ticket for
+     homemade pictures says that every picture in the album forgives one piece a notch left or
+     right, and README.md has that as proved.
+   - What it did: it said "A fair puzzle!". The nudged cup went up onto the cork, to -88 and 48 up,
+     and the try ended "Not quite: 3 of 4 right. A pink cup is missing from its place." Dragging the
+     cup one notch did the same.
+   - The very same tower is refused for a slip if the cork is put down before the cup at -92.
+   - Of 1,029 random towers that passed, put together as drags would, 35 lose at pace 10 after one
+     nudge.
+2. **In a very large window, the scene is squashed, and the pointer misses what's drawn.** This one
+   needs a rare screen.
+   - Input: a window of 3840 × 2050 at a pixel ratio of 2, as on an 8K screen at 200%. On picture 1,
+     build cup 48, cork -48, cork -44, cup -24, and click the middle of the lower cup.
+   - Right answer: the cup is picked, and the table fills the scene, as in a smaller window.
+   - What it did: nothing was picked. The scene is drawn at 82% of its height, over a blank band, and
+     the cup is picked by a click 255 pixels below where it's seen. At 3360 × 1780 it's 46 pixels
+     out, and at 3008 × 1600 it's right.
+
+### For the owner to decide
+
+1. **May a rest lose a homemade picture?** Cup 28, cup 148, turned spoon 88, cup 256, cup with soda
+   40 passes the check. Its own solution, at pace 10, held for 1.27 seconds at a time with a second's
+   rest between, ends "A cup that should be blue-green is purple". All the while the page says "You
+   can rest whenever you like". README.md names the gap, and the ticket asks only for steady paces.
+   It's rare: 3 of the 3,000 towers lost in one of the 12 rhythms.
+2. **Should a player be told when their saved game can't be read?** With the last five characters cut
+   from the `leaning-pink-tower` entry in storage, the page opens with no towers or solved marks, and
+   says nothing. The next move starts a new save. The old text is kept under
+   `leaning-pink-tower.unread`, but the page offers no way back to it.
+3. **Should the ? key open the help?** README.md gives **?** beside the keys **[** and **]**, as the
+   way to list the keys. Only the button does that, and the key does nothing.
