@@ -14,11 +14,12 @@ pub fn open_game() -> BrowserTab {
 }
 
 // Opens the game with this tower on the blank page, and a homemade picture for each title.
-pub fn open_album(titles: [Title], mess: [Piece] = []) -> BrowserTab {
+pub fn open_album(titles: [Title], mess: [Piece] = [], has_touch: Bool = false) -> BrowserTab {
   var wall = Wall()
   passed = approved(two_cups)
   for i, title in titles { _ = wall.hang("id {i}", title, passed) }
   tab = open_blank_tab()
+  if has_touch { tab.add_touch_screen() }
   tab.store(:local, "leaning-pink-tower-wall", json.encode(wall))
   towers = `{"Your Own Mess":` + json.encode<List<Piece>>(mess) + `}`
   tab.store(:local, "leaning-pink-tower", `{"last_open":"Your Own Mess","towers":` + towers + `}`)

@@ -1,0 +1,56 @@
+// Playing with a finger.
+import test_tabs { BrowserTab, css, role, wait }
+import ./rules/designs { at, cup }
+import ./rules/pieces { Piece }
+import ./steps { open_album, pixel, tower }
+
+with test_tabs
+
+const great_scene = 760.0
+
+// Opens the blank page on a touch screen, with nothing picked.
+fn open_phone(mess: [Piece], width: Int = 360, height: Int = 740) -> BrowserTab {
+  tab = open_album([], mess: mess, has_touch: true)
+  tab.resize(width, height)
+  wait(400ms)
+  tab
+}
+
+fn tap_scene(tab: BrowserTab, x: F64, y: F64) {
+  (across, down) = pixel(tab, x, y, width: great_scene)
+  tab.finger_down(css("#tower"), across, down)
+  tab.finger_up()
+  wait(600ms)
+}
+
+// How many pixels there are from the tabletop down to the picked piece's buttons.
+fn room_over_tools(tab: BrowserTab) -> F64 {
+  tabletop = tab.bounding_box(css("#tower")).y + pixel(tab, 0.0, 0.0, width: great_scene).1
+  tab.bounding_box(css(".piece-tools")).y - tabletop
+}
+
+test "a tap picks a piece and leaves it in view, and only a further tap changes it" {
+  set_time_limit(240s)
+  (width, height) = each((360, 740), (390, 844))
+  (piece, x, y) = each(
+    (at(:ruler, 0), 0.0, 4.0),
+    (at(:ruler, 0), 60.0, 4.0),
+    (at(:ruler, 0), 0.0, 0.0),
+    (at(:spoon, 0), 20.0, 6.0),
+    (cup(72), 72.0, 2.0),
+  )
+
+  tab = open_phone([piece], width: width, height: height)
+  (built, saved) = (tower(tab), tab.stored(:local, "leaning-pink-tower"))
+  tap_scene(tab, x, y)
+  expect tower(tab) == built and tab.stored(:local, "leaning-pink-tower") == saved
+  expect tab.is_visible(role(:group, "The selected {piece.kind.label}"))
+  expect room_over_tools(tab) > 0.0
+  tab.reload()
+  expect tower(tab) == built
+  tap_scene(tab, x, y)
+  tab.tap("Nudge right")
+  expect tower(tab) == built.replace("at {piece.x},", "at {piece.x + 4},")
+  tab.tap("Put back")
+  expect tower(tab) == "An empty table"
+}
