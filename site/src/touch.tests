@@ -1,7 +1,8 @@
 // Playing with a finger.
+import random
 import test_tabs { BrowserTab, css, role, wait }
 import ./rules/designs { at, cup }
-import ./rules/pieces { Piece }
+import ./rules/pieces { Kind, Piece }
 import ./steps { open_album, pixel, tower }
 
 with test_tabs
@@ -53,4 +54,46 @@ test "a tap picks a piece and leaves it in view, and only a further tap changes 
   expect tower(tab) == built.replace("at {piece.x},", "at {piece.x + 4},")
   tab.tap("Put back")
   expect tower(tab) == "An empty table"
+}
+
+// One of each kind of piece, side by side in any order. Low ones are the nearest to the buttons.
+fn shuffled_row(edit rng: random.Rng) -> List<Piece> {
+  var kinds = Kind.all.filter(kind => not kind.is_fixture()), left = -340
+  rng.shuffle(edit kinds)
+  kinds.map(kind => {
+    left += kind.width + 16
+    at(kind, left - 16 - kind.width / 2)
+  })
+}
+
+test "on any screen, a tap picks the piece under it, changes nothing, and covers nothing" {
+  set_time_limit(240s)
+  (width, height) = each(
+    (320, 568),
+    (360, 740),
+    (412, 915),
+    (568, 320),
+    (740, 360),
+    (820, 1180),
+    (864, 400),
+    (1180, 820),
+  )
+
+  var rng = random.new(u64(width))
+  row = shuffled_row(edit rng)
+  tab = open_phone(row, width: width, height: height)
+  built = tower(tab)
+  for piece in row + row.reversed() {
+    if rng.below(2) == 0 { tab.press("escape") }
+
+    // A finger that's a little under a piece catches it too.
+    x = piece.left() + rng.below(piece.kind.width + 1)
+    y = if rng.below(2) == 0 { rng.below(piece.kind.height + 1) } else { -rng.below(12) }
+    tap_scene(tab, F64(x), F64(y))
+    expect tower(tab) == built and tab.is_disabled("Undo")
+    expect tab.is_visible(role(:group, "The selected {piece.kind.label}"))
+    expect room_over_tools(tab) > 0.0
+    tools = tab.bounding_box(css(".piece-tools"))
+    expect tab.bounding_boxes(css(".tray button")).all(button => not button.overlaps(tools))
+  }
 }
