@@ -112,19 +112,36 @@ button.primary { --crayon: #ffb9d7 }
   position: relative;
   align-self: start;
   aspect-ratio: 4 / 3;
-  overflow: hidden;
   background: var(--paper);
   border-radius: var(--wobbly);
   box-shadow: 0 2px 10px #3a2a4830;
 }
 
-.stage canvas { position: absolute; inset: 0; width: 100%; height: 100%; touch-action: none }
+.stage canvas {
+  position: absolute;
+  inset: 0;
+  width: 100%;
+  height: 100%;
+  border-radius: inherit;
+  touch-action: none;
+}
 
 #tower.can-grab { cursor: grab }
 #tower.grabbing { cursor: grabbing }
 
 .give-up { position: absolute; top: 10px; right: 10px }
-.piece-tools { position: absolute; bottom: 3px; left: 50%; translate: -50%; display: flex; gap: 6px }
+
+/* No piece can be picked in the lowest 7% of a scene. These buttons keep to that, and hang over
+   the table's edge where it's too thin for them. */
+.piece-tools {
+  position: absolute;
+  bottom: min(3px, 7% - 32px);
+  left: 50%;
+  translate: -50%;
+  display: flex;
+  gap: 6px;
+}
+
 .piece-tools button { min-width: 44px; min-height: 0; height: 32px; white-space: nowrap }
 
 /* The tray. */
@@ -239,7 +256,7 @@ dialog.help { width: min(720px, 94vw); max-width: none }
 @media (max-width: 860px) {
   .kitchen { padding: 8px 10px }
   .kitchen > header { flex-wrap: wrap }
-  .stage { justify-self: center; width: min(100%, (100dvh - 90px) * 4 / 3) }
+  .stage { justify-self: center; width: min(100%, (100dvh - 90px) * 4 / 3); margin-bottom: 16px }
   h1 { font-size: 20px }
   h2 { font-size: 19px }
   main { grid-template: "brief" "stage" "tray" "controls" / minmax(0, 1fr); gap: 8px }
@@ -253,7 +270,7 @@ dialog.help { width: min(720px, 94vw); max-width: none }
   .album button { flex: none }
   .supply { flex-basis: 56px; width: 56px; padding-inline: 1px }
   .supply small { font-size: 11px }
-  .piece-tools { bottom: 0; gap: 4px }
+  .piece-tools { bottom: min(0px, 5% - 28px); gap: 4px }
   .piece-tools button { height: 28px; padding-inline: 8px; font-size: 13px }
   #squeeze { padding: 8px 12px 4px; font-size: 22px }
 }

@@ -23,6 +23,8 @@ live frame = scene.frame(game.bench.picture)
 pub view Stage() {
   live description = report.describe_tower(game.bench.run)
 
+  // A browser follows a tap with a click on whatever is there by then, unless touchend prevents it.
+  // It also steers a finger to a nearby button, unless the canvas has a handler for the mouse.
   <div class="stage">
     <canvas
       key={game.bench.picture.ceiling}
@@ -40,6 +42,8 @@ pub view Stage() {
       on.pointermove={hand.move(event)}
       on.pointerup={hand.release(event)}
       on.pointercancel={hand.cancel()}
+      on.touchend={event.prevent_default()}
+      on.mousedown={}
       on.contextmenu={event.prevent_default()}
     ></canvas>
     <PieceTools/>
