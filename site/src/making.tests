@@ -1,9 +1,11 @@
 // Making a picture on the blank page.
 import test_tabs { BrowserTab, becomes_true, css, role, wait }
-import ./rules/designs { fizz, hasty, nearly_straight, one_change, toppling, touchy, two_cups }
+import ./rules/designs {
+  climbing, fizz, hasty, nearly_straight, one_change, toppling, touchy, two_cups,
+}
 import ./steps {
-  finish_try, heading, homemade_count, numbered_titles, open_album, open_game, status, supply,
-  take_down, tower, win_by_peeking,
+  drag_in, finish_try, heading, homemade_count, numbered_titles, open_album, open_game, status,
+  supply, take_down, tower, win_by_peeking,
 }
 
 with test_tabs
@@ -85,6 +87,21 @@ test "a tower that's refused gets a sentence, and stays as it was" {
   expect tab.is_visible(role(:group, "The selected cork")) == (mess == touchy)
   tab.click("Try again")
   expect status(tab) == "Build whatever you like, and then squeeze." and tower(tab) == built
+}
+
+test "a tower that's dragged together and loses after one nudge has that piece picked" {
+  set_time_limit(120s)
+  tab = open_album([])
+  for piece in climbing {
+    drag_in(tab, piece.kind.label, F64(piece.x), 250.0, width: 760.0)
+  }
+
+  finish_try(tab)
+  tab.click("Make it a picture")
+  wait(5s)
+  expect status(tab).contains(" with the picked cup a notch to the right, ")
+  tab.click("Nudge right")
+  expect tower(tab).contains("cup at -88, 48")
 }
 
 test "a check shows its progress, and a change, a retry or a turn of the page abandons it" {

@@ -3,8 +3,8 @@ import ./album { blank_page }
 import ./attempts { Attempt, exact, slipped }
 import ./build { left_over, supplies }
 import ./designs {
-  at, cork, cup, design_of, fizz, hasty, nearly_straight, one_change, outcome_of, touchy, two_cups,
-  whole_drawer,
+  approved, at, climbing, cork, cup, design_of, fizz, hasty, nearly_straight, one_change,
+  outcome_of, touchy, two_cups, whole_drawer,
 }
 import ./mix { Hue }
 import ./picture { Picture }
@@ -30,6 +30,14 @@ test "a tower is refused for the first thing that's wrong with it" {
   expect flaw_of(nearly_straight[..3] + [Piece { ..nearly_straight[3], x: 0 }]) == :needs_no_lean
   expect flaw_of(hasty) == :loses_at(1)
   expect flaw_of(touchy) is some(:too_touchy(0, 4, _) | :too_touchy(1, -4, _))
+}
+
+test "a tower that loses after one nudge is refused, whichever piece was put down first" {
+  expect flaw_of(climbing) is some(:too_touchy(1, 4, _))
+  expect flaw_of([cup(4), cork(-48), cup(-92), cup(-4), cup(-44)]) is some(:too_touchy(2, 4, _))
+  roomy = approved([cup(4), cup(-96), cork(-48), cup(-4), cup(-44)]).design.picture()
+  expect roomy.goals.map(goal => (goal.x, goal.hue))
+    == [(4, :purple), (-96, :pink), (-4, :purple), (-44, :pink)]
 }
 
 test "the hasty tower loses at paces 1 to 8" {

@@ -20,6 +20,9 @@ pub const nearly_straight: List<Piece> = [cup(-72), cup(72), cup(0), soda_cup(4)
 pub const hasty: List<Piece> = [cork(32), cup(-12), cup(76), cork(-36), cup(-24)]
 pub const touchy: List<Piece> = [cork(-28), cup(-20), cup(52)]
 
+// A nudge to the right puts the cup at -92 up on the cork, which was put down after it.
+pub const climbing: List<Piece> = [cup(4), cup(-92), cork(-48), cup(-4), cup(-44)]
+
 // The first tower, with everything else in the drawer standing around it.
 pub const whole_drawer: List<Piece> = two_cups
   + [soda_cup(188), soda_cup(264), soda_cup(340), cup(188), cup(264), cup(340), cup(-108)]
