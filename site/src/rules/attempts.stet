@@ -1,6 +1,8 @@
 // The ways that a slightly shaky hand might play a picture's solution. The page doesn't import
 // this.
+import ./bench { Adjustment, Bench }
 import ./build { is_allowed, replaced }
+import ./check { Approved }
 import ./picture { Picture }
 import ./pieces { Piece, notch }
 import ./run { Pace, play }
@@ -28,4 +30,42 @@ pub fn slipped(picture: Picture, pace: Pace) -> List<Attempt> {
   }
 
   attempts
+}
+
+// Every tower that one press of Nudge makes of the solution. Unlike one that has slipped, a nudged
+// piece can climb onto a neighbor that was put down after it.
+pub fn nudged(picture: Picture, pace: Pace) -> List<Attempt> {
+  var attempts = List<Attempt>()
+  for i, piece in picture.solution {
+    if piece.kind.is_fixture() { continue }
+    for way in [Adjustment.left, :right] {
+      attempts.push(Attempt { picture, stack: adjusted(picture, i, way) else continue, pace })
+    }
+  }
+
+  attempts
+}
+
+// What a player has after building the solution, picking a piece and pressing a button. It's none
+// if that press is refused.
+fn adjusted(picture: Picture, at: Int, adjustment: Adjustment) -> List<Piece>? {
+  var bench = Bench(picture, picture.solution)
+  bench.select(at)
+  if bench.adjust(adjustment) { bench.stack } else { none }
+}
+
+// Nobody loses a homemade picture by one press of Nudge.
+pub proof fn a_nudge_is_forgiven(
+  approved: Approved,
+  title: Str,
+  at: Int,
+  way: Adjustment,
+  pace: Pace,
+) {
+  require 0 <= at < approved.design.solution.size and way is :left | :right and pace is 1 | 10 | 20
+
+  claim if approved.design.picture(title: title) returns picture
+      and adjusted(picture, at, way) returns some(stack) {
+    picture.is_matched_by(play(stack, pace))
+  }
 }

@@ -1,6 +1,6 @@
 import random
 import ./album { blank_page }
-import ./attempts { Attempt, exact, slipped }
+import ./attempts { Attempt, exact, nudged, slipped }
 import ./build { left_over, supplies }
 import ./designs {
   approved, at, climbing, cork, cup, design_of, fizz, hasty, nearly_straight, one_change,
@@ -94,15 +94,15 @@ fn first_broken_rule(design: Design) -> Int? {
 
   if [1, 10, 20].any(pace => Attempt { picture, stack: straight, pace }.wins()) { return 3 }
   if exact(picture).any(attempt => not attempt.wins()) { return 4 }
-  slips = slipped(picture, 1) + slipped(picture, 10) + slipped(picture, 20)
+  slips = [1, 10, 20].flat_map(pace => slipped(picture, pace) + nudged(picture, pace))
   if slips.any(slip => is_allowed(slip.stack, blank_page) and not slip.wins()) { 5 } else { none }
 }
 
 test "on towers near the ticket's, the check agrees with a plain reading of its rules" {
   set_time_limit(120s)
   var rng = random.new(1), seen = Set<Int?>()
-  for round in 0..100 {
-    var stack = copy [two_cups, fizz, nearly_straight, hasty, touchy][round % 5]
+  for round in 0..120 {
+    var stack = copy [two_cups, fizz, nearly_straight, hasty, touchy, climbing][round % 6]
     for edit piece in stack { piece.x += notch * (rng.below(5) - 2) }
     design = Design.left_by(play(stack, 10)) else continue
     rule: Int? = match outcome_of(design) {

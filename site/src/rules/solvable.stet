@@ -2,15 +2,16 @@
 // by the game's own rules as it works out these constants, and the claim is about what it found.
 // The page doesn't import this file. If the claim fails, attempts.tests names the try that lost.
 import ./album { pictures }
-import ./attempts { Attempt, exact, slipped }
+import ./attempts { Attempt, exact, nudged, slipped }
 
-// Slips are played at both ends of the slider, and where it starts. The other paces are tested.
+// Slips and nudges are played at both ends of the slider, and where it starts. Slips at the other
+// paces are tested.
 const tries: List<Attempt> = pictures.flat_map(picture => {
-  exact(picture) + slipped(picture, 1) + slipped(picture, 10) + slipped(picture, 20)
+  exact(picture) + [1, 10, 20].flat_map(pace => slipped(picture, pace) + nudged(picture, pace))
 })
 
 // The compiler limits the work that one constant may take, so the tries are dealt out like cards.
-const hands = 40
+const hands = 70
 
 fn wins_in(hand: Int) -> Int {
   var wins = 0
@@ -61,21 +62,54 @@ const wins_36: Int = wins_in(36)
 const wins_37: Int = wins_in(37)
 const wins_38: Int = wins_in(38)
 const wins_39: Int = wins_in(39)
+const wins_40: Int = wins_in(40)
+const wins_41: Int = wins_in(41)
+const wins_42: Int = wins_in(42)
+const wins_43: Int = wins_in(43)
+const wins_44: Int = wins_in(44)
+const wins_45: Int = wins_in(45)
+const wins_46: Int = wins_in(46)
+const wins_47: Int = wins_in(47)
+const wins_48: Int = wins_in(48)
+const wins_49: Int = wins_in(49)
+const wins_50: Int = wins_in(50)
+const wins_51: Int = wins_in(51)
+const wins_52: Int = wins_in(52)
+const wins_53: Int = wins_in(53)
+const wins_54: Int = wins_in(54)
+const wins_55: Int = wins_in(55)
+const wins_56: Int = wins_in(56)
+const wins_57: Int = wins_in(57)
+const wins_58: Int = wins_in(58)
+const wins_59: Int = wins_in(59)
+const wins_60: Int = wins_in(60)
+const wins_61: Int = wins_in(61)
+const wins_62: Int = wins_in(62)
+const wins_63: Int = wins_in(63)
+const wins_64: Int = wins_in(64)
+const wins_65: Int = wins_in(65)
+const wins_66: Int = wins_in(66)
+const wins_67: Int = wins_in(67)
+const wins_68: Int = wins_in(68)
+const wins_69: Int = wins_in(69)
 
 const wins_by_hand: List<Int> = [
   wins_0, wins_1, wins_2, wins_3, wins_4, wins_5, wins_6, wins_7, wins_8, wins_9,
   wins_10, wins_11, wins_12, wins_13, wins_14, wins_15, wins_16, wins_17, wins_18, wins_19,
   wins_20, wins_21, wins_22, wins_23, wins_24, wins_25, wins_26, wins_27, wins_28, wins_29,
   wins_30, wins_31, wins_32, wins_33, wins_34, wins_35, wins_36, wins_37, wins_38, wins_39,
+  wins_40, wins_41, wins_42, wins_43, wins_44, wins_45, wins_46, wins_47, wins_48, wins_49,
+  wins_50, wins_51, wins_52, wins_53, wins_54, wins_55, wins_56, wins_57, wins_58, wins_59,
+  wins_60, wins_61, wins_62, wins_63, wins_64, wins_65, wins_66, wins_67, wins_68, wins_69,
 ]
 
 const lost_count: Int = tries.size - wins_by_hand.sum()
 
 claim lost_count == 0
 
-// That would be true of no tries at all. A picture has 20 paces, and two slips of each piece at
-// three of them.
+// That would be true of no tries at all. A picture has 20 paces, and two slips and two nudges of
+// each piece at three of them.
 const tried_count: Int = tries.size
 const piece_count: Int = pictures.sum(picture => picture.solution.size - picture.fixtures().size)
 
-claim tried_count == 20 * pictures.size + 6 * piece_count
+claim tried_count == 20 * pictures.size + 12 * piece_count
