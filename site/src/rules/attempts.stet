@@ -1,7 +1,7 @@
 // The ways that a slightly shaky hand might play a picture's solution. The page doesn't import
 // this.
 import ./bench { Adjustment, Bench }
-import ./build { is_allowed, replaced }
+import ./build { is_allowed, replaced, slid }
 import ./check { Approved }
 import ./picture { Picture }
 import ./pieces { Piece, notch }
@@ -49,7 +49,15 @@ pub fn nudged(picture: Picture, pace: Pace) -> List<Attempt> {
 // What a player has after building the solution, picking a piece and pressing a button. It's none
 // if that press is refused.
 fn adjusted(picture: Picture, at: Int, adjustment: Adjustment) -> List<Piece>? {
+  claim if result is some(stack)
+      and adjustment is :left | :right
+      and is_allowed(picture.solution, picture) {
+    is_allowed(stack, picture)
+      and stack == slid(picture.solution, at, if adjustment == :left { -4 } else { 4 }).stack
+  }
+
   var bench = Bench(picture, picture.solution)
+  prove if is_allowed(picture.solution, picture) { identical(bench.stack, picture.solution) }
   bench.select(at)
   if bench.adjust(adjustment) { bench.stack } else { none }
 }
@@ -67,5 +75,12 @@ pub proof fn a_nudge_is_forgiven(
   claim if approved.design.picture(title: title) returns picture
       and adjusted(picture, at, way) returns some(stack) {
     picture.is_matched_by(play(stack, pace))
+  } by {
+    if approved.design.picture(title: title) returns picture
+        and adjusted(picture, at, way) returns some(stack) {
+      check.holds_on_its_own_table(approved, title, stack, pace)
+      prove is_allowed(picture.solution, picture)
+      check.wins_when_slid(approved, title, at, if way == :left { -4 } else { 4 }, pace)
+    }
   }
 }

@@ -158,6 +158,11 @@ pub type Adjustment =
 pub fn Bench.adjust(edit self, adjustment: Adjustment) -> Bool {
   claim if result { @run.is_fresh() } else { identical(self, old self) }
 
+  // These are the towers that a homemade picture is checked against.
+  claim if result and adjustment is :left | :right and old @selected is some(picked) {
+    @stack == build.slid(old @stack, picked, if adjustment == :left { -4 } else { 4 }).stack
+  }
+
   at = @selected else return false
   piece = copy @stack[at]
   placed: Placed? = match adjustment {

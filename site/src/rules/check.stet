@@ -1,6 +1,6 @@
 // Whether a design makes as fair a puzzle as ours. That takes up to a few hundred tries, so it goes
 // a try at a time.
-import ./build { is_allowed, replaced }
+import ./build { is_allowed, replaced, slid }
 import ./design { Design }
 import ./pieces { Piece, notch }
 import ./run { Pace, play }
@@ -18,15 +18,19 @@ pub type Flaw =
 // Straightened and slipped towers are played at both ends of the slider, and where it starts.
 const sample_paces: List<Pace> = [1, 10, 20]
 
-// The tries are numbered: the straightened tower's, then one for each pace, and then the slips.
+// The tries are numbered: the straightened tower's, then one for each pace, then the slips, and
+// then the same slips as Nudge makes them.
 const first_steady = 3
 const first_slip = 23
 const slips_per_piece = 6
 
+fn first_nudge(design: Design) -> Int { first_slip + slips_per_piece * design.solution.size }
+fn try_count(design: Design) -> Int { first_nudge(design) + slips_per_piece * design.solution.size }
+
 // The first `done` tries have gone as they should.
 pub type Check { design: Design, pub readonly done: Int = 0 }
   claim @design.is_buildable() and @design.changed_count() >= 2
-  claim 0 <= @done < first_slip + slips_per_piece * @design.solution.size
+  claim 0 <= @done < try_count(@design)
   claim every number in 0..@done { went_well(@design, number) }
 
 // Only a check that has been through every try makes one of these.
@@ -35,7 +39,12 @@ pub type Approved { pub readonly design: Design }
   claim needs_a_lean(@design)
   claim every pace in 1..=20 { wins(@design, @design.solution, pace) == true }
   claim every at in 0..@design.solution.size {
-    forgives(@design, at, -4) and forgives(@design, at, 4)
+    forgives(@design, moved(@design.solution, at, -4))
+      and forgives(@design, moved(@design.solution, at, 4))
+  }
+  claim every at in 0..@design.solution.size {
+    forgives(@design, slid(@design.solution, at, -4).stack)
+      and forgives(@design, slid(@design.solution, at, 4).stack)
   }
 
 // What the check found on the blank page's table is true on the one that the picture is played on.
@@ -60,6 +69,21 @@ pub proof fn holds_on_its_own_table(approved: Approved, title: Str, stack: [Piec
   }
 }
 
+// So a piece that's slid a notch, wherever that table has room for it, still wins there.
+pub proof fn wins_when_slid(approved: Approved, title: Str, at: Int, slip: Int, pace: Pace) {
+  require 0 <= at < approved.design.solution.size and slip is -4 | 4 and pace is 1 | 10 | 20
+
+  spec design = approved.design
+  spec stack = slid(design.solution, at, slip).stack
+  claim if design.picture(title: title) returns picture and is_allowed(stack, picture) {
+    picture.is_matched_by(play(stack, pace))
+  } by {
+    prove forgives(design, stack)
+    prove holds_up(design, stack, pace)
+    holds_on_its_own_table(approved, title, stack, pace)
+  }
+}
+
 spec fn needs_a_lean(design: Design) -> Bool {
   stack = straightened(design.solution)
   wins(design, stack, 1) != true
@@ -67,11 +91,12 @@ spec fn needs_a_lean(design: Design) -> Bool {
     and wins(design, stack, 20) != true
 }
 
-spec fn forgives(design: Design, at: Int, slip: Int) -> Bool {
-  stack = moved(design.solution, at, slip)
-  wins(design, stack, 1) != false
-    and wins(design, stack, 10) != false
-    and wins(design, stack, 20) != false
+spec fn forgives(design: Design, stack: [Piece]) -> Bool {
+  holds_up(design, stack, 1) and holds_up(design, stack, 10) and holds_up(design, stack, 20)
+}
+
+spec fn holds_up(design: Design, stack: [Piece], pace: Pace) -> Bool {
+  wins(design, stack, pace) returns _ and wins(design, stack, pace) != false
 }
 
 pub type Outcome = unfinished(Check) | refused(Flaw) | passed(Approved)
@@ -82,7 +107,7 @@ pub fn begin(design: Design) -> Outcome {
   if changed < 2 { :refused(:too_few_changed(changed)) } else { :unfinished(Check { design }) }
 }
 
-pub fn Check.total(self) -> Int { first_slip + slips_per_piece * @design.solution.size }
+pub fn Check.total(self) -> Int { try_count(@design) }
 
 // Plays one more try.
 pub fn Check.advanced(self) -> Outcome {
@@ -103,9 +128,7 @@ spec fn went_well(design: Design, number: Int) -> Bool {
 }
 
 proof fn the_tries_leave_nothing_out(design: Design) {
-  require every number in 0..first_slip + slips_per_piece * design.solution.size {
-    went_well(design, number)
-  }
+  require every number in 0..try_count(design) { went_well(design, number) }
 
   claim needs_a_lean(design) by {
     prove went_well(design, 0)
@@ -116,7 +139,8 @@ proof fn the_tries_leave_nothing_out(design: Design) {
   claim every pace in 1..=20 { wins(design, design.solution, pace) == true }
 
   claim every at in 0..design.solution.size {
-    forgives(design, at, -4) and forgives(design, at, 4)
+    forgives(design, moved(design.solution, at, -4))
+      and forgives(design, moved(design.solution, at, 4))
   } by {
     prove went_well(design, first_slip + 6 * at)
     prove went_well(design, first_slip + 6 * at + 1)
@@ -124,6 +148,18 @@ proof fn the_tries_leave_nothing_out(design: Design) {
     prove went_well(design, first_slip + 6 * at + 3)
     prove went_well(design, first_slip + 6 * at + 4)
     prove went_well(design, first_slip + 6 * at + 5)
+  }
+
+  claim every at in 0..design.solution.size {
+    forgives(design, slid(design.solution, at, -4).stack)
+      and forgives(design, slid(design.solution, at, 4).stack)
+  } by {
+    prove went_well(design, first_nudge(design) + 6 * at)
+    prove went_well(design, first_nudge(design) + 6 * at + 1)
+    prove went_well(design, first_nudge(design) + 6 * at + 2)
+    prove went_well(design, first_nudge(design) + 6 * at + 3)
+    prove went_well(design, first_nudge(design) + 6 * at + 4)
+    prove went_well(design, first_nudge(design) + 6 * at + 5)
   }
 }
 
@@ -138,13 +174,17 @@ fn flaw_in_try(design: Design, number: Int) -> Flaw? {
     return if wins(design, design.solution, pace) == true { none } else { :loses_at(pace) }
   }
 
-  (at, way) = ((number - first_slip) / slips_per_piece, (number - first_slip) % slips_per_piece)
+  is_nudge = number >= first_nudge(design)
+  nth = number - (if is_nudge { first_nudge(design) } else { first_slip })
+  (at, way) = (nth / slips_per_piece, nth % slips_per_piece)
   (slip, pace) = (if way < 3 { -notch } else { notch }, sample_paces[way % 3])
-  if wins(design, moved(design.solution, at, slip), pace) == false {
-    :too_touchy(at, slip, pace)
+  stack = if is_nudge {
+    slid(design.solution, at, slip).stack
   } else {
-    none
+    moved(design.solution, at, slip)
   }
+
+  if wins(design, stack, pace) == false { :too_touchy(at, slip, pace) } else { none }
 }
 
 // This is none for a tower that the blank page's edge or ceiling wouldn't allow. A smaller table

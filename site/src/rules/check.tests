@@ -34,7 +34,7 @@ test "a tower is refused for the first thing that's wrong with it" {
 
 test "a tower that loses after one nudge is refused, whichever piece was put down first" {
   expect flaw_of(climbing) is some(:too_touchy(1, 4, _))
-  expect flaw_of([cup(4), cork(-48), cup(-92), cup(-4), cup(-44)]) is some(:too_touchy(2, 4, _))
+  expect flaw_of([cup(4), cork(-48), cup(-92), cup(-4), cup(-44)]) is some(:too_touchy(1, -4, _))
   roomy = approved([cup(4), cup(-96), cork(-48), cup(-4), cup(-44)]).design.picture()
   expect roomy.goals.map(goal => (goal.x, goal.hue))
     == [(4, :purple), (-96, :pink), (-4, :purple), (-44, :pink)]
