@@ -3,18 +3,19 @@ import ./album { blank_page }
 import ./attempts { Attempt, exact, nudged, slipped }
 import ./build { left_over, supplies }
 import ./designs {
-  approved, at, climbing, cork, cup, design_of, fizz, hasty, nearly_straight, one_change,
-  outcome_of, touchy, two_cups, whole_drawer,
+  approved, at, climbing, cork, cup, design_of, fizz, flat, hasty, nearly_straight, one_change,
+  outcome_of, slight, soda_cup, touchy, two_cups, whole_drawer,
 }
 import ./mix { Hue }
 import ./picture { Picture }
+import ./report
 
 fn flaw_of(stack: [Piece]) -> Flaw? {
   if outcome_of(design_of(stack)) is :refused(flaw) { flaw } else { none }
 }
 
 test "a tower that leans and forgives is passed as it is" {
-  design = design_of(each(two_cups, fizz))
+  design = design_of(each(two_cups, fizz, slight))
   expect outcome_of(design) == :passed(Approved { design })
 }
 
@@ -30,6 +31,18 @@ test "a tower is refused for the first thing that's wrong with it" {
   expect flaw_of(nearly_straight[..3] + [Piece { ..nearly_straight[3], x: 0 }]) == :needs_no_lean
   expect flaw_of(hasty) == :loses_at(1)
   expect flaw_of(touchy) is some(:too_touchy(0, 4, _) | :too_touchy(1, -4, _))
+}
+
+test "a tower that never tilts three degrees needs no lean" {
+  // These tilt not at all, less than one degree, and two and a half.
+  stack: List<Piece> = each(
+    flat,
+    [cup(48), soda_cup(-48), soda_cup(-8)],
+    [cup(-32), cup(80), soda_cup(76), soda_cup(52)],
+  )
+
+  expect flaw_of(stack) is some(flaw)
+    and report.refusal(flaw, stack).starts_with("It needs no lean, ")
 }
 
 test "a tower that loses after one nudge is refused, whichever piece was put down first" {

@@ -20,6 +20,13 @@ pub const nearly_straight: List<Piece> = [cup(-72), cup(72), cup(0), soda_cup(4)
 pub const hasty: List<Piece> = [cork(32), cup(-12), cup(76), cork(-36), cup(-24)]
 pub const touchy: List<Piece> = [cork(-28), cup(-20), cup(52)]
 
+// Foam does all the pouring here, and nothing leans.
+pub const flat: List<Piece> = [soda_cup(-120), cork(-104), cup(-48)]
+
+// This tilts between four and five degrees as it's squeezed.
+pub const slight: List<Piece> =
+  [at(:teapot, 12), soda_cup(12), soda_cup(-68), soda_cup(20), cup(-56), cork(-88)]
+
 // A nudge to the right puts the cup at -92 up on the cork, which was put down after it.
 pub const climbing: List<Piece> = [cup(4), cup(-92), cork(-48), cup(-4), cup(-44)]
 
