@@ -1,6 +1,8 @@
+import math { pi }
 import random
 import ./album { blank_page }
 import ./attempts { Attempt, exact, nudged, slipped }
+import ./bench { Bench }
 import ./build { left_over, supplies }
 import ./designs {
   approved, at, climbing, cork, cup, design_of, fizz, flat, hasty, nearly_straight, one_change,
@@ -92,6 +94,17 @@ test "a tower that only its picture's small table would skip still counts agains
   expect flaw_of(at_the_edge) == :too_touchy(0, 4, 1)
 }
 
+// The most that a player sees any piece tilt, in degrees, from the first drop at pace 10.
+fn greatest_tilt(stack: [Piece]) -> F64 {
+  var bench = Bench(blank_page, stack), greatest = 0.0
+  while not bench.run.is_over() {
+    bench.step(10)
+    for body in bench.run.tower.bodies { greatest = max(greatest, body.pose.angle.abs()) }
+  }
+
+  greatest * 180.0 / pi
+}
+
 // The ticket's rules 2 to 5, by way of the tries that our own pictures are proved by.
 fn first_broken_rule(design: Design) -> Int? {
   picture = Picture { ..design.picture(), ceiling: blank_page.ceiling }
@@ -106,6 +119,7 @@ fn first_broken_rule(design: Design) -> Int? {
   })
 
   if [1, 10, 20].any(pace => Attempt { picture, stack: straight, pace }.wins()) { return 3 }
+  if greatest_tilt(design.solution) < 3.0 { return 3 }
   if exact(picture).any(attempt => not attempt.wins()) { return 4 }
   slips = [1, 10, 20].flat_map(pace => slipped(picture, pace) + nudged(picture, pace))
   if slips.any(slip => is_allowed(slip.stack, blank_page) and not slip.wins()) { 5 } else { none }
@@ -114,8 +128,9 @@ fn first_broken_rule(design: Design) -> Int? {
 test "on towers near the ticket's, the check agrees with a plain reading of its rules" {
   set_time_limit(120s)
   var rng = random.new(1), seen = Set<Int?>()
-  for round in 0..120 {
-    var stack = copy [two_cups, fizz, nearly_straight, hasty, touchy, climbing][round % 6]
+  for round in 0..160 {
+    var stack =
+      copy [two_cups, fizz, nearly_straight, hasty, touchy, climbing, flat, slight][round % 8]
     for edit piece in stack { piece.x += notch * (rng.below(5) - 2) }
     design = Design.left_by(play(stack, 10)) else continue
     rule: Int? = match outcome_of(design) {
