@@ -1,7 +1,7 @@
 // Making a picture on the blank page.
 import test_tabs { BrowserTab, becomes_true, css, role, wait }
 import ./rules/designs {
-  climbing, fizz, hasty, nearly_straight, one_change, toppling, touchy, two_cups,
+  climbing, fizz, flat, hasty, nearly_straight, one_change, toppling, touchy, two_cups,
 }
 import ./steps {
   drag_in, finish_try, heading, homemade_count, numbered_titles, open_album, open_game, status,
@@ -73,7 +73,8 @@ test "a tower that's refused gets a sentence, and stays as it was" {
   (mess, reason) = each(
     (toppling, "A cup fell, "),
     (one_change, "Only one cup changed color, "),
-    (nearly_straight, "It needs no lean, "),
+    (nearly_straight, "It needs no lean, since it also wins when it's straightened, "),
+    (flat, "It needs no lean, since no piece tilts as much as three degrees "),
     (hasty, "It loses at pace 1 of 20 "),
     (touchy, "It loses at pace 1 with the picked cork a notch to the right, "),
   )

@@ -1,9 +1,10 @@
 // Whether a design makes as fair a puzzle as ours. That takes up to a few hundred tries, so it goes
 // a try at a time.
+import math { pi }
 import ./build { is_allowed, replaced, slid }
 import ./design { Design }
 import ./pieces { Piece, notch }
-import ./run { Pace, play }
+import ./run { Pace, Run, play }
 import ./stack { settle }
 
 // Why a design is refused. `slip` is how far to the right the piece at `at` was moved.
@@ -12,16 +13,21 @@ pub type Flaw =
   | cup_fell
   | too_few_changed(count: Int)
   | needs_no_lean
+  | barely_tilts
   | loses_at(pace: Pace)
   | too_touchy(at: Int, slip: Int, pace: Pace)
 
 // Straightened and slipped towers are played at both ends of the slider, and where it starts.
 const sample_paces: List<Pace> = [1, 10, 20]
 
-// The tries are numbered: the straightened tower's, then one for each pace, then the slips, and
-// then the same slips as Nudge makes them.
-const first_steady = 3
-const first_slip = 23
+// Three degrees, in radians.
+const least_tilt = 3.0 * pi / 180.0
+
+// The tries are numbered: the straightened tower's, one that watches for a tilt, one for each pace,
+// the slips, and then the same slips as Nudge makes them.
+const tilt_try = 3
+const first_steady = 4
+const first_slip = 24
 const slips_per_piece = 6
 
 fn first_nudge(design: Design) -> Int { first_slip + slips_per_piece * design.solution.size }
@@ -36,7 +42,7 @@ pub type Check { design: Design, pub readonly done: Int = 0 }
 // Only a check that has been through every try makes one of these.
 pub type Approved { pub readonly design: Design }
   claim @design.is_buildable() and @design.changed_count() >= 2
-  claim needs_a_lean(@design)
+  claim needs_a_lean(@design) and tilts(@design.solution)
   claim every pace in 1..=20 { wins(@design, @design.solution, pace) == true }
   claim every at in 0..@design.solution.size {
     forgives(@design, moved(@design.solution, at, -4))
@@ -136,6 +142,8 @@ proof fn the_tries_leave_nothing_out(design: Design) {
     prove went_well(design, 2)
   }
 
+  claim tilts(design.solution) by { prove went_well(design, tilt_try) }
+
   claim every pace in 1..=20 { wins(design, design.solution, pace) == true }
 
   claim every at in 0..design.solution.size {
@@ -164,9 +172,13 @@ proof fn the_tries_leave_nothing_out(design: Design) {
 }
 
 fn flaw_in_try(design: Design, number: Int) -> Flaw? {
-  if number < first_steady {
+  if number < tilt_try {
     is_won = wins(design, straightened(design.solution), sample_paces[number])
     return if is_won == true { :needs_no_lean } else { none }
+  }
+
+  if number == tilt_try {
+    return if tilts(design.solution) { none } else { :barely_tilts }
   }
 
   if number < first_slip {
@@ -192,6 +204,18 @@ fn flaw_in_try(design: Design, number: Int) -> Flaw? {
 fn wins(design: Design, stack: [Piece], pace: Pace) -> Bool? {
   picture = design.picture_as_built()
   if is_allowed(stack, picture) { picture.is_matched_by(play(stack, pace)) } else { none }
+}
+
+// Whether any piece ever tilts enough, from the first drop at pace 10. The sway before that, as the
+// tower finds its balance, pours nothing.
+fn tilts(stack: [Piece]) -> Bool {
+  var run = Run(stack)
+  while not run.is_over() {
+    run.step(10)
+    if run.tower.bodies.any(body => body.pose.angle.abs() >= least_tilt) { return true }
+  }
+
+  false
 }
 
 fn moved(stack: [Piece], at: Int, slip: Int) -> List<Piece> {

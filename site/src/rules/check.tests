@@ -8,6 +8,7 @@ import ./designs {
   approved, at, climbing, cork, cup, design_of, fizz, flat, hasty, nearly_straight, one_change,
   outcome_of, slight, soda_cup, touchy, two_cups, whole_drawer,
 }
+import ./jumbles { jumbles }
 import ./mix { Hue }
 import ./picture { Picture }
 import ./report
@@ -47,6 +48,20 @@ test "a tower that never tilts three degrees needs no lean" {
     and report.refusal(flaw, stack).starts_with("It needs no lean, ")
 }
 
+test "on random towers, a tilt is found just where a player would see three degrees" {
+  set_time_limit(120s)
+  var close = Set<Bool>()
+  for stack in jumbles(blank_page) {
+    for size in 1..=min(stack.size, 8) {
+      degrees = greatest_tilt(stack[..size])
+      expect tilts(stack[..size]) == (degrees >= 3.0)
+      if (degrees - 3.0).abs() < 0.3 { close.add(degrees >= 3.0) }
+    }
+  }
+
+  expect close.size == 2
+}
+
 test "a tower that loses after one nudge is refused, whichever piece was put down first" {
   expect flaw_of(climbing) is some(:too_touchy(1, 4, _))
   expect flaw_of([cup(4), cork(-48), cup(-92), cup(-4), cup(-44)]) is some(:too_touchy(1, -4, _))
@@ -57,7 +72,7 @@ test "a tower that loses after one nudge is refused, whichever piece was put dow
 
 test "the hasty tower loses at paces 1 to 8" {
   pace = each(1..=20)
-  expect flaw_in_try(design_of(hasty), pace + 2) == (if pace <= 8 { :loses_at(pace) } else { none })
+  expect flaw_in_try(design_of(hasty), pace + 3) == (if pace <= 8 { :loses_at(pace) } else { none })
 }
 
 test "a design whose colors aren't the ones that its tower makes is refused" {
@@ -135,7 +150,7 @@ test "on towers near the ticket's, the check agrees with a plain reading of its 
     design = Design.left_by(play(stack, 10)) else continue
     rule: Int? = match outcome_of(design) {
       :refused(:too_few_changed(_)) => 2
-      :refused(:needs_no_lean) => 3
+      :refused(:needs_no_lean | :barely_tilts) => 3
       :refused(:loses_at(_)) => 4
       :refused(:too_touchy(_, _, _)) => 5
       :passed(_) => none
