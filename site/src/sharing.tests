@@ -1,5 +1,5 @@
 // Handing a picture to a friend.
-import test_tabs { BrowserTab, becomes_true, css, open_tab, wait }
+import test_tabs { BrowserTab, becomes_true, css, open_blank_tab, open_tab, wait }
 import ./rules/design { Design }
 import ./rules/designs { cup, design_of, fizz, touchy, two_cups }
 import ./rules/link { Titled }
@@ -79,6 +79,39 @@ test "a link that's damaged, unfair or too large gets a sentence, and changes no
     expect all_saved(tab) == before and homemade_count(tab) == 1 and tab.count(css("dialog")) == 0
     expect heading(tab) == zoe and tower(tab) == "purple cup at 0, 0"
   }
+}
+
+// These passed before the check tried nudges and watched for a tilt.
+const old_nudge = "01050400000100008169747f750000000000010001004e7564676526ae24b7"
+const old_flat = "0103020001006266740200000002466c6174c2dcccb3"
+
+test "an old link that today's check refuses hangs nothing in a new browser" {
+  set_time_limit(120s)
+  tab = open_blank_tab()
+  follow(tab, "/#{each(old_nudge, old_flat)}")
+  expect refusal(tab) == unfair and homemade_count(tab) == 0
+  expect tab.stored(:local, "leaning-pink-tower-wall") is none
+}
+
+test "where such a picture already hangs, it keeps its tower and mark, and its link opens it" {
+  set_time_limit(120s)
+  hung = `{"hung":[{"id":"a","code":"` + old_nudge + `"},{"id":"b","code":"` + old_flat + `"}]}`
+  towers = `{"a":[{"kind":"cup","x":4}],"b":[{"kind":"cork","x":-104}]}`
+  saved = `{"solved":["a","b"],"towers":` + towers + `}`
+  tab = open_blank_tab()
+  tab.store(:local, "leaning-pink-tower-wall", hung)
+  tab.store(:local, "leaning-pink-tower", saved)
+  for (code, title, built) in [
+    (old_nudge, "Nudge", "purple cup at 4, 0"),
+    (old_flat, "Flat", "cork at -104, 0"),
+  ] {
+    follow(tab, "/#{code}")
+    expect heading(tab) == title and tower(tab) == built and tab.count(css("dialog")) == 0
+    expect homemade_count(tab) == 2 and tab.texts(css(".album .solved")) == ["15", "16"]
+  }
+
+  expect tab.stored(:local, "leaning-pink-tower-wall") == hung
+  expect tab.stored(:local, "leaning-pink-tower") == saved
 }
 
 test "a full album refuses a new link, opens a known one, and has room after a take-down" {
