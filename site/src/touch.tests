@@ -3,7 +3,7 @@ import random
 import test_tabs { BrowserTab, css, role, wait }
 import ./rules/designs { at, cup }
 import ./rules/pieces { Kind, Piece }
-import ./steps { open_album, pixel, tower }
+import ./steps { open_album, pixel, supply, tower }
 
 with test_tabs
 
@@ -95,5 +95,31 @@ test "on any screen, a tap picks the piece under it, changes nothing, and covers
     expect room_over_tools(tab) > 0.0
     tools = tab.bounding_box(css(".piece-tools"))
     expect tab.bounding_boxes(css(".tray button")).all(button => not button.overlaps(tools))
+  }
+}
+
+test "a finger that slides a little on the tray adds one piece" {
+  set_time_limit(120s)
+  tab = open_phone([])
+  for i, slide in [0.0, 5.0, 9.0, 10.0] {
+    tab.finger_down(supply("cup"), 15.0, 30.0)
+    tab.finger_move(supply("cup"), 15.0 + slide, 30.0)
+    tab.finger_up()
+    wait(600ms)
+    expect tab.is_visible("Add cup, {8 - i} left")
+  }
+}
+
+test "a cup that's dragged from the tray lands under the finger, unless it's brought back" {
+  set_time_limit(120s)
+  tab = open_phone([])
+  (across, down) = pixel(tab, 100.0, 30.0, width: great_scene)
+  for is_brought_back in [false, true] {
+    tab.finger_down(supply("cup"), 15.0, 30.0)
+    tab.finger_move(css("#tower"), across, down)
+    if is_brought_back { tab.finger_move(supply("cup"), 15.0, 30.0) }
+    tab.finger_up()
+    wait(600ms)
+    expect tower(tab) == "purple cup at 100, 0"
   }
 }
