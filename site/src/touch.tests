@@ -1,4 +1,5 @@
 // Playing with a finger.
+import math { tau }
 import random
 import test_tabs { BrowserTab, css, role, wait }
 import ./rules/designs { at, cup }
@@ -122,4 +123,52 @@ test "a cup that's dragged from the tray lands under the finger, unless it's bro
     wait(600ms)
     expect tower(tab) == "purple cup at 100, 0"
   }
+}
+
+test "a touch on any part of the tray adds one piece if it stays within 10 pixels, and else none" {
+  set_time_limit(240s)
+  tab = open_phone([])
+  var rng = random.new(1)
+  for round in 0..28 {
+    name = ["cup", "cork", "ruler", "spoon", "sponge", "teapot", "baking soda"][round % 7]
+
+    // This is picked, for the soda to go in.
+    tab.tap(supply("cup"))
+    wait(600ms)
+    var expected = tab.texts(css(".supply b"))
+    box = tab.bounding_box(supply(name))
+
+    // It may start near an edge, and wander off the button.
+    (x, y) = (6.0 + (box.width - 12.0) * rng.float(), 6.0 + (box.height - 12.0) * rng.float())
+    is_tap = round % 4 != 3
+    furthest = if is_tap { 3.0 + 6.9 * rng.float() } else { 10.5 + 4.0 * rng.float() }
+    tab.finger_down(supply(name), x, y)
+    for distance in [furthest, furthest * rng.float()] {
+      way = tau * rng.float()
+      tab.finger_move(supply(name), x + distance * way.cos(), y + distance * way.sin())
+    }
+
+    tab.finger_up()
+    wait(600ms)
+    if is_tap {
+      expected[round % 7] = "{(expected[round % 7].to_int() else panic("it's a count")) - 1}"
+    }
+
+    expect tab.texts(css(".supply b")) == expected
+    tab.tap("Clear")
+  }
+}
+
+test "a mouse on the tray, and a finger on the table, begin to drag sooner" {
+  set_time_limit(120s)
+  tab = open_phone([cup(0)])
+  tab.point_at(supply("cup"), 15.0, 30.0)
+  tab.pointer_down()
+  tab.point_at(supply("cup"), 20.0, 30.0)
+  tab.pointer_up()
+  (across, down) = pixel(tab, 0.0, 30.0, width: great_scene)
+  tab.finger_down(css("#tower"), across, down)
+  tab.finger_move(css("#tower"), across + 5.0, down)
+  tab.finger_up()
+  expect tower(tab) == "purple cup at 12, 0"
 }
