@@ -11,21 +11,26 @@ import ./rules/vector { Vector, xy }
 // A press becomes a drag once it has moved this many pixels.
 const drag_distance = 4.0
 
-// `page_id` and `stack` are as they were when the press began.
+// A touch on the tray is a tap for as long as it stays within this many.
+const tap_distance = 10.0
+
+// `page_id` and `stack` are as they were when the press began. `tapped` is what a touch on the tray
+// adds, unless it becomes a drag.
 data Grab {
   carry: Carry,
   page_id: Text,
   stack: List<Piece>,
   pointer_id: Int,
   pressed_at: Vector,
+  tapped: Supply?,
   has_moved: Bool = false,
   is_over_table: Bool = true,
 }
 
 var grab: Grab? = none
 
-// A browser sends a click after a drag from a button, which this tells from a real click.
-pub var has_just_dragged = false
+// A browser may send a click after a drag or a tap that's been dealt with here.
+pub var is_click_spent = false
 pub var is_over_something = false
 
 // A drag is forgotten if a key or another finger changes the tower in the middle of it.
@@ -60,20 +65,23 @@ fn can_start(event: PointerEvent) -> Bool {
   event.button == 0 and (not @is_holding or @grab?.pointer_id == event.id)
 }
 
-fn pick_up(carried: Carry, event: PointerEvent) {
+fn pick_up(carried: Carry, event: PointerEvent, tapped: Supply? = none) {
   @grab = Grab {
     carry: carried,
     page_id: game.page.id,
     stack: game.bench.stack,
     pointer_id: event.id,
     pressed_at: on_screen(event),
+    tapped,
   }
 
-  @has_just_dragged = false
+  @is_click_spent = false
 }
 
 pub fn press_tray(supply: Supply, event: PointerEvent) {
-  if can_start(event) { pick_up(carry.from_tray(supply, in_scene(event)), event) }
+  if not can_start(event) { return }
+  tapped: Supply? = if event.touch or event.pen { supply } else { none }
+  pick_up(carry.from_tray(supply, in_scene(event)), event, tapped: tapped)
 }
 
 pub fn press_table(event: PointerEvent) {
@@ -94,7 +102,9 @@ pub fn move(event: PointerEvent) {
   if edit @grab is some(held) and held.pointer_id == event.id {
     held.carry.pointer = point
     held.is_over_table = is_in_view(point)
-    if (on_screen(event) - held.pressed_at).length() >= drag_distance { held.has_moved = true }
+    distance = (on_screen(event) - held.pressed_at).length()
+    is_far = if held.tapped is none { distance >= drag_distance } else { distance > tap_distance }
+    if is_far { held.has_moved = true }
   }
 }
 
@@ -108,6 +118,9 @@ pub fn release(event: PointerEvent) {
     } else if held.carry.origin() is some(at) {
       game.put_back(at)
     }
+  } else if copy @grab is some(held) and not held.has_moved and held.tapped is some(supply) {
+    // Browsers differ in how far a finger may slide and still click, so this doesn't wait for one.
+    game.add(supply)
   }
 
   cancel()
@@ -115,6 +128,6 @@ pub fn release(event: PointerEvent) {
 
 pub fn cancel() {
   game.let_go()
-  if @grab is some(held) { @has_just_dragged = held.has_moved }
+  if @grab is some(held) { @is_click_spent = held.has_moved or held.tapped is not none }
   @grab = none
 }

@@ -23,6 +23,7 @@ pub view Tray() {
 view SupplyButton(supply: Supply) {
   live left = build.left_over(supply, game.bench.picture, game.bench.stack)
 
+  // Adding a piece can shift the page, so the click that follows a tap is prevented.
   <button
     class="supply"
     aria-label="Add {supply.label()}, {@left} left"
@@ -31,7 +32,8 @@ view SupplyButton(supply: Supply) {
     on.pointermove={hand.move(event)}
     on.pointerup={hand.release(event)}
     on.pointercancel={hand.cancel()}
-    on.click={if event.click_count == 0 or not hand.has_just_dragged { game.add(supply) }}
+    on.touchend={event.prevent_default()}
+    on.click={if event.click_count == 0 or not hand.is_click_spent { game.add(supply) }}
   >
     <canvas aria-hidden="true" on.mount={paint_supply(element, supply)}></canvas>
     <small>
