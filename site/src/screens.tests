@@ -1,6 +1,7 @@
 // The scene in windows of all sizes.
+import random
 import test_tabs { BrowserTab, css, wait }
-import ./steps { color_near, drops_left, open_game, point, tower }
+import ./steps { color_near, drops_left, open_game, pixel, point, tower }
 
 with test_tabs
 
@@ -38,4 +39,38 @@ test "in a very large window, a cup and the lemon are drawn where the pointer fi
   tab.pointer_down()
   wait(400ms)
   expect drops_left(tab) != "100 drops left"
+}
+
+fn pixel_count(tab: BrowserTab, canvas: Str, side: Str) -> F64 {
+  tab.attribute(canvas, side)?.to_float() else panic("a canvas that's been painted has a size")
+}
+
+test "in any window, the scene fills its frame in its true shape" {
+  set_time_limit(400s)
+  tab = open_first_tower(1280, 800, 1.0)
+  var rng = random.new(1)
+  for round in 0..8 {
+    width = 320 + 900 * round + rng.below(900)
+    tab.resize(
+      width,
+      width * (50 + rng.below(30)) / 100 + 200,
+      pixel_ratio: [3.0, 2.0, 1.5, 1.0][round / 2],
+    )
+    wait(400ms)
+    for canvas in [css(".stage canvas:first-child"), css("#tower")] {
+      box = tab.bounding_box(canvas)
+      true_height = pixel_count(tab, canvas, "width") * box.height / box.width
+      expect (pixel_count(tab, canvas, "height") - true_height).abs() <= 3.0
+    }
+
+    expect table_reaches_the_bottom(tab)
+
+    // These are just above and just below the lower cup's rim.
+    inks = [64.0, 56.0].map(y => {
+      (across, down) = pixel(tab, 66.0, y)
+      tab.color_at(css("#tower"), across, down).a > 0
+    })
+
+    expect inks == [false, true]
+  }
 }
