@@ -7,6 +7,9 @@ import ./crayon { Pen }
 
 const tooth_size = 192
 
+// Some browsers can't make a canvas that's more pixels across or down than this.
+const longest_side = 4096
+
 // The part of the scene that a sheet shows. Its height follows from the sheet's shape.
 pub data Frame { left: F64, top: F64, width: F64 }
 
@@ -35,9 +38,12 @@ pub fn paint(canvas: HTMLCanvasElement, frame: Frame, draw: fn(Pen)) {
 
 fn sharpness() -> F64 { window.device_pixel_ratio.clamp(1.0, 2.0) }
 
+// A very large canvas is less sharp. Both sides have one scale, so that it keeps its shape.
 fn fit_to_screen(canvas: HTMLCanvasElement) {
-  width = (F64(canvas.client_width) * sharpness()).to_int_clamped(1, 4096)
-  height = (F64(canvas.client_height) * sharpness()).to_int_clamped(1, 4096)
+  (across, down) = (F64(canvas.client_width), F64(canvas.client_height))
+  scale = min(sharpness(), longest_side / max(across, down))
+  width = (across * scale).to_int_clamped(1, longest_side)
+  height = (down * scale).to_int_clamped(1, longest_side)
   if canvas.width != width or canvas.height != height {
     canvas.width = width
     canvas.height = height
@@ -58,7 +64,7 @@ fn show_tooth(pen: Pen) {
 // The tooth is the tiny pits in paper that a crayon skips over.
 fn make_tooth() -> HTMLCanvasElement {
   tile = document.create_element("canvas")
-  tile.width = (tooth_size * sharpness()).to_int_clamped(1, 4096)
+  tile.width = (tooth_size * sharpness()).to_int_clamped(1, longest_side)
   tile.height = tile.width
   pen = tile.get_context("2d") else return tile
   pen.scale(sharpness(), sharpness())
