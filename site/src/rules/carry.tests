@@ -17,6 +17,12 @@ test "a press finds the nearest piece, but never a fixture" {
   expect piece_at(run, xy(200, 30)) is none and piece_at(run, xy(80, 80)) is none
 }
 
+test "a press on the end of a teapot's spout finds it, whichever way it faces" {
+  teapot = Piece { kind: :teapot, x: 0, is_turned: each(false, true) }
+  expect piece_at(Run([teapot]), xy(64.0 * teapot.facing(), 42)) == 0
+  expect piece_at(Run([teapot]), xy(-64.0 * teapot.facing(), 42)) is none
+}
+
 test "soda goes only into a vessel that's near" {
   expect from_tray(:soda, xy(20, 120)).landing(blank_bench())?.stack[1].has_soda == true
   expect from_tray(:soda, xy(-60, 10)).landing(blank_bench()) is none
