@@ -1,7 +1,8 @@
 // The scene in windows of all sizes.
 import random
-import test_tabs { BrowserTab, css, wait }
-import ./steps { color_near, drops_left, open_game, pixel, point, tower }
+import test_tabs { BrowserTab, css, role, wait }
+import ./rules/pieces { Kind, Piece }
+import ./steps { color_near, drops_left, open_album, open_game, pixel, point, tower }
 
 with test_tabs
 
@@ -72,5 +73,26 @@ test "in any window, the scene fills its frame in its true shape" {
     })
 
     expect inks == [false, true]
+  }
+}
+
+test "a click on the outermost ink of any piece picks it" {
+  set_time_limit(240s)
+  piece = Piece { kind: each(Kind.all.filter(kind => not kind.is_fixture())), x: 0 }
+  tab = open_album([], mess: [piece])
+  wait(1s)
+  (middle, _) = pixel(tab, 0.0, 0.0, width: 760.0)
+  for share in [0.3, 0.7] {
+    (_, down) = pixel(tab, 0.0, share * F64(piece.kind.height), width: 760.0)
+    for side in [-1.0, 1.0] {
+      var out = F64(piece.kind.width) / 2.0 + 48.0
+      while tab.color_at(css("#tower"), middle + side * out, down).a == 0 { out -= 3.0 }
+      tab.point_at(css("#tower"), middle + side * out, down)
+      tab.pointer_down()
+      tab.pointer_up()
+      expect tab.is_visible(role(:group, "The selected {piece.kind.label}"))
+      tab.press("escape")
+      wait(400ms)
+    }
   }
 }
