@@ -1,6 +1,7 @@
 // Something that's being dragged. The bench doesn't change until it's let go, so a drag that's
 // interrupted can simply be forgotten.
 import ./bench { Bench }
+import ./body { Body }
 import ./build { Supply, is_allowed }
 import ./pieces { Piece }
 import ./run { Run }
@@ -9,6 +10,10 @@ import ./vector { Vector, xy }
 
 // A press this near to a piece picks it up, so that a finger can catch a ruler.
 const grab_margin = 14.0
+
+// The part of a teapot's spout that's beyond that margin lies about this circle.
+const spout_middle = Vector { x: 60.0, y: 36.0 }
+const spout_radius = 8.0
 
 // Soda goes into a vessel whose middle is this near.
 const soda_reach = 75.0
@@ -37,8 +42,7 @@ fn middle_of(spot: Spot) -> Vector { xy(F64(spot.piece.x), F64(spot.middle())) }
 pub fn piece_at(run: Run, point: Vector) -> Int? {
   var found: Int? = none, nearest = grab_margin
   for i, body in run.tower.bodies {
-    local = body.pose.to_piece(point)
-    distance = max(local.x.abs() - body.half_width(), max(-local.y, local.y - body.height()))
+    distance = distance_from(body, point)
     if distance < nearest and not body.kind().is_fixture() {
       found = i
       nearest = distance
@@ -46,6 +50,15 @@ pub fn piece_at(run: Run, point: Vector) -> Int? {
   }
 
   found
+}
+
+// This is negative inside a piece's box. A spout sticks out of that, and gives way to a neighbor.
+fn distance_from(body: Body, point: Vector) -> F64 {
+  local = body.pose.to_piece(point)
+  from_box = max(local.x.abs() - body.half_width(), max(-local.y, local.y - body.height()))
+  if body.kind() != :teapot { return from_box }
+  from_spout = (xy(local.x * body.piece.facing(), local.y) - spout_middle).length() - spout_radius
+  min(from_box, max(from_spout, 0.0))
 }
 
 pub fn Carry.middle(self) -> Vector { @pointer + @offset }
