@@ -84,8 +84,6 @@ pub proof fn wins_when_slid(approved: Approved, title: Str, at: Int, slip: Int, 
   claim if design.picture(title: title) returns picture and is_allowed(stack, picture) {
     picture.is_matched_by(play(stack, pace))
   } by {
-    prove forgives(design, stack)
-    prove holds_up(design, stack, pace)
     holds_on_its_own_table(approved, title, stack, pace)
   }
 }
