@@ -24,8 +24,9 @@ pub const touchy: List<Piece> = [cork(-28), cup(-20), cup(52)]
 pub const flat: List<Piece> = [soda_cup(-120), cork(-104), cup(-48)]
 
 // This tilts between four and five degrees as it's squeezed.
-pub const slight: List<Piece> =
-  [at(:teapot, 12), soda_cup(12), soda_cup(-68), soda_cup(20), cup(-56), cork(-88)]
+pub const slight: List<Piece> = [
+  at(:teapot, 12), soda_cup(12), soda_cup(-68), soda_cup(20), cup(-56), cork(-88),
+]
 
 // A nudge to the right puts the cup at -92 up on the cork, which was put down after it.
 pub const climbing: List<Piece> = [cup(4), cup(-92), cork(-48), cup(-4), cup(-44)]

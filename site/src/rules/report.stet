@@ -48,8 +48,7 @@ pub fn refusal(flaw: Flaw, stack: [Piece]) -> Text {
     :too_few_changed(count) => "{if count == 0 { "No" } else { "Only one" }} cup changed color, and a picture needs two, so tip one into another."
     :needs_no_lean =>
       "It needs no lean, since it also wins when it's straightened, so make a cup have to tip."
-    :barely_tilts =>
-      "It needs no lean, since no piece tilts as much as three degrees while it's squeezed at pace 10, so make a cup have to tip."
+    :barely_tilts => "It needs no lean, since no piece tilts as much as three degrees while it's squeezed at pace 10, so make a cup have to tip."
     :loses_at(pace) => "It loses at pace {pace} of 20 on the slider, so watch it at that pace, and mend what goes wrong."
     :too_touchy(at, slip, pace) => {
       side = if slip < 0 { "left" } else { "right" }
