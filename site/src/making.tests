@@ -1,8 +1,10 @@
 // Making a picture on the blank page.
 import test_tabs { BrowserTab, becomes_true, css, role, wait }
 import ./rules/designs {
-  climbing, fizz, flat, hasty, nearly_straight, one_change, toppling, touchy, two_cups,
+  at, climbing, cork, cup, fizz, flat, hasty, nearly_straight, one_change, toppling, touchy,
+  two_cups,
 }
+import ./rules/pieces { Piece }
 import ./steps {
   drag_in, finish_try, heading, homemade_count, numbered_titles, open_album, open_game, status,
   supply, take_down, tower, win_by_peeking,
@@ -88,6 +90,47 @@ test "a tower that's refused gets a sentence, and stays as it was" {
   expect tab.is_visible(role(:group, "The selected cork")) == (mess == touchy)
   tab.click("Try again")
   expect status(tab) == "Build whatever you like, and then squeeze." and tower(tab) == built
+}
+
+// Squeezes a tower on the blank page, and waits for the check to refuse it.
+fn open_refused(mess: [Piece]) -> BrowserTab {
+  tab = open_album([], mess: mess)
+  finish_try(tab)
+  tab.click("Make it a picture")
+  expect becomes_true(10s, () => tab.count(css("progress")) == 0)
+  tab
+}
+
+test "a tower that loses at paces 13, 19 and 20 is refused for the slowest of them" {
+  set_time_limit(120s)
+  tab = open_refused([cup(100), cup(8), cork(8), at(:spoon, 16), cork(-104), cork(-104), cup(-92)])
+  expect status(tab)
+    == "It loses at pace 13 of 20 on the slider, so watch it at that pace, and mend what goes wrong."
+}
+
+test "a lone cork is refused for changing no cup" {
+  set_time_limit(120s)
+  expect status(open_refused([cork(0)]))
+    == "No cup changed color, and a picture needs two, so tip one into another."
+}
+
+test "a slip that loses at pace 20 is named with its piece and its side" {
+  set_time_limit(120s)
+  tab = open_refused([
+    cup(100), cup(24), cork(12), at(:spoon, 16), cork(-104), cork(-104), cup(-92),
+  ])
+  expect status(tab)
+    == "It loses at pace 20 with the picked spoon a notch to the left, so leave more room for that slip."
+  expect tab.is_visible(role(:group, "The selected spoon"))
+}
+
+test "the earliest piece's slip is named, though a later one's loses at a slower pace" {
+  set_time_limit(120s)
+  tab = open_refused([cup(100), cup(8), cork(16), at(:spoon, 16), cork(-104), cork(-96), cup(-88)])
+  expect status(tab)
+    == "It loses at pace 10 with the picked cork a notch to the right, so leave more room for that slip."
+  tab.click("Nudge right")
+  expect tower(tab).contains("cork at 20, 60")
 }
 
 test "a tower that's dragged together and loses after one nudge has that piece picked" {
