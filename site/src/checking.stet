@@ -13,7 +13,7 @@ pub fn examine(design: Design, report: fn(F64)) -> Verdict {
       :refused(flaw) => return :refused(flaw)
       :passed(approved) => return :passed(approved)
       :unfinished(so_far) => {
-        report(F64(so_far.done) / F64(so_far.total()))
+        report(F64(so_far.done) / F64(so_far.total))
         if await worker.run(() => so_far.advanced()) is some(next) {
           outcome = next
         } else {

@@ -23,21 +23,57 @@ const sample_paces: List<Pace> = [1, 10, 20]
 // Three degrees, in radians.
 const least_tilt = 3.0 * pi / 180.0
 
-// The tries are numbered: the straightened tower's, one that watches for a tilt, one for each pace,
-// the slips, and then the same slips as Nudge makes them.
-const tilt_try = 3
-const first_steady = 4
-const first_slip = 24
-const slips_per_piece = 6
+// The piece at `at` is put `distance` to the right of its place, and the lemon squeezed at `pace`.
+data Shake { at: Int, distance: Int, pace: Pace }
 
-fn first_nudge(design: Design) -> Int { first_slip + slips_per_piece * design.solution.size }
-fn try_count(design: Design) -> Int { first_nudge(design) + slips_per_piece * design.solution.size }
+// One squeeze of the check.
+type Try = straight(Pace) | tilt | steady(Pace) | slip(Shake) | nudge(Shake)
+
+// Every try, in the order that they're played. A refusal names the first that goes wrong.
+fn tries(design: Design) -> List<Try> {
+  shakes = shakes_of(design.solution)
+  var listed = List<Try>()
+  for pace in sample_paces { listed.push(:straight(pace)) }
+  listed.push(:tilt)
+  for pace in 1..=20 { listed.push(:steady(pace)) }
+  for shake in shakes { listed.push(:slip(shake)) }
+  for shake in shakes { listed.push(:nudge(shake)) }
+  listed
+}
+
+// Each piece in turn goes a notch to the left and then to the right, at each of the sample paces.
+fn shakes_of(stack: [Piece]) -> List<Shake> {
+  var shakes = List<Shake>()
+  for at in 0..stack.size {
+    for distance in [-notch, notch] {
+      for pace in sample_paces { shakes.push(Shake { at, distance, pace }) }
+    }
+  }
+
+  shakes
+}
+
+fn flaw_in_try(design: Design, this_try: Try) -> Flaw? {
+  solution = design.solution
+  match this_try {
+    :straight(pace) if wins(design, straightened(solution), pace) == true => :needs_no_lean
+    :tilt if not tilts(solution) => :barely_tilts
+    :steady(pace) if wins(design, solution, pace) != true => :loses_at(pace)
+    :slip(Shake { at, distance, pace })
+      if wins(design, moved(solution, at, distance), pace) == false =>
+        :too_touchy(at, distance, pace)
+    :nudge(Shake { at, distance, pace })
+      if wins(design, slid(solution, at, distance).stack, pace) == false =>
+        :too_touchy(at, distance, pace)
+    else => none
+  }
+}
 
 // The first `done` tries have gone as they should.
-pub type Check { design: Design, pub readonly done: Int = 0 }
+pub type Check { design: Design, pub readonly total: Int, pub readonly done: Int = 0 }
   claim @design.is_buildable() and @design.changed_count() >= 2
-  claim 0 <= @done < try_count(@design)
-  claim every number in 0..@done { went_well(@design, number) }
+  claim tries(@design) returns _ and 0 <= @done < @total == tries(@design).size
+  claim every i in 0..@done { went_well(@design, tries(@design)[i]) }
 
 // Only a check that has been through every try makes one of these.
 pub type Approved { pub readonly design: Design }
@@ -108,93 +144,41 @@ pub type Outcome = unfinished(Check) | refused(Flaw) | passed(Approved)
 pub fn begin(design: Design) -> Outcome {
   if not design.is_buildable() { return :refused(:unbuildable) }
   changed = design.changed_count()
-  if changed < 2 { :refused(:too_few_changed(changed)) } else { :unfinished(Check { design }) }
+  if changed < 2 { return :refused(:too_few_changed(changed)) }
+  :unfinished(Check { design, total: tries(design).size })
 }
-
-pub fn Check.total(self) -> Int { try_count(@design) }
 
 // Plays one more try.
 pub fn Check.advanced(self) -> Outcome {
   claim if result is :passed(approved) { approved.design == @design }
   claim if result is :unfinished(next) { next.design == @design and next.done == @done + 1 }
 
-  if flaw_in_try(@design, @done) is some(flaw) { return :refused(flaw) }
-  if @done + 1 < @total() {
-    return :unfinished(Check { design: @design, done: @done + 1 })
-  }
+  if flaw_in_try(@design, tries(@design)[@done]) is some(flaw) { return :refused(flaw) }
+  if @done + 1 < @total { return :unfinished(Check { ..self, done: @done + 1 }) }
 
   proof the_tries_leave_nothing_out(@design)
   :passed(Approved { design: @design })
 }
 
-spec fn went_well(design: Design, number: Int) -> Bool {
-  flaw_in_try(design, number) returns _ and flaw_in_try(design, number) is none
+spec fn went_well(design: Design, played: Try) -> Bool {
+  flaw_in_try(design, played) returns _ and flaw_in_try(design, played) is none
 }
 
 proof fn the_tries_leave_nothing_out(design: Design) {
-  require every number in 0..try_count(design) { went_well(design, number) }
+  require tries(design) returns _ and every played in tries(design) { went_well(design, played) }
 
-  claim needs_a_lean(design) by {
-    prove went_well(design, 0)
-    prove went_well(design, 1)
-    prove went_well(design, 2)
-  }
-
-  claim tilts(design.solution) by { prove went_well(design, tilt_try) }
-
+  claim needs_a_lean(design) and tilts(design.solution)
   claim every pace in 1..=20 { wins(design, design.solution, pace) == true }
 
   claim every at in 0..design.solution.size {
     forgives(design, moved(design.solution, at, -4))
       and forgives(design, moved(design.solution, at, 4))
-  } by {
-    prove went_well(design, first_slip + 6 * at)
-    prove went_well(design, first_slip + 6 * at + 1)
-    prove went_well(design, first_slip + 6 * at + 2)
-    prove went_well(design, first_slip + 6 * at + 3)
-    prove went_well(design, first_slip + 6 * at + 4)
-    prove went_well(design, first_slip + 6 * at + 5)
   }
 
   claim every at in 0..design.solution.size {
     forgives(design, slid(design.solution, at, -4).stack)
       and forgives(design, slid(design.solution, at, 4).stack)
-  } by {
-    prove went_well(design, first_nudge(design) + 6 * at)
-    prove went_well(design, first_nudge(design) + 6 * at + 1)
-    prove went_well(design, first_nudge(design) + 6 * at + 2)
-    prove went_well(design, first_nudge(design) + 6 * at + 3)
-    prove went_well(design, first_nudge(design) + 6 * at + 4)
-    prove went_well(design, first_nudge(design) + 6 * at + 5)
   }
-}
-
-fn flaw_in_try(design: Design, number: Int) -> Flaw? {
-  if number < tilt_try {
-    is_won = wins(design, straightened(design.solution), sample_paces[number])
-    return if is_won == true { :needs_no_lean } else { none }
-  }
-
-  if number == tilt_try {
-    return if tilts(design.solution) { none } else { :barely_tilts }
-  }
-
-  if number < first_slip {
-    pace = number - first_steady + 1
-    return if wins(design, design.solution, pace) == true { none } else { :loses_at(pace) }
-  }
-
-  is_nudge = number >= first_nudge(design)
-  nth = number - (if is_nudge { first_nudge(design) } else { first_slip })
-  (at, way) = (nth / slips_per_piece, nth % slips_per_piece)
-  (slip, pace) = (if way < 3 { -notch } else { notch }, sample_paces[way % 3])
-  stack = if is_nudge {
-    slid(design.solution, at, slip).stack
-  } else {
-    moved(design.solution, at, slip)
-  }
-
-  if wins(design, stack, pace) == false { :too_touchy(at, slip, pace) } else { none }
 }
 
 // This is none for a tower that the blank page's edge or ceiling wouldn't allow. A smaller table

@@ -72,7 +72,8 @@ test "a tower that loses after one nudge is refused, whichever piece was put dow
 
 test "the hasty tower loses at paces 1 to 8" {
   pace = each(1..=20)
-  expect flaw_in_try(design_of(hasty), pace + 3) == (if pace <= 8 { :loses_at(pace) } else { none })
+  expect flaw_in_try(design_of(hasty), :steady(pace))
+    == (if pace <= 8 { :loses_at(pace) } else { none })
 }
 
 test "a design whose colors aren't the ones that its tower makes is refused" {
