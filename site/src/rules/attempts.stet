@@ -2,7 +2,6 @@
 // this.
 import ./bench { Adjustment, Bench }
 import ./build { is_allowed, replaced, slid }
-import ./check { Approved }
 import ./picture { Picture }
 import ./pieces { Piece, notch }
 import ./run { Pace, play }
@@ -48,7 +47,7 @@ pub fn nudged(picture: Picture, pace: Pace) -> List<Attempt> {
 
 // What a player has after building the solution, picking a piece and pressing a button. It's none
 // if that press is refused.
-fn adjusted(picture: Picture, at: Int, adjustment: Adjustment) -> List<Piece>? {
+pub fn adjusted(picture: Picture, at: Int, adjustment: Adjustment) -> List<Piece>? {
   claim if result is some(stack)
       and adjustment is :left | :right
       and is_allowed(picture.solution, picture) {
@@ -60,27 +59,4 @@ fn adjusted(picture: Picture, at: Int, adjustment: Adjustment) -> List<Piece>? {
   prove if is_allowed(picture.solution, picture) { identical(bench.stack, picture.solution) }
   bench.select(at)
   if bench.adjust(adjustment) { bench.stack } else { none }
-}
-
-// Nobody loses a homemade picture by one press of Nudge.
-pub proof fn a_nudge_is_forgiven(
-  approved: Approved,
-  title: Str,
-  at: Int,
-  way: Adjustment,
-  pace: Pace,
-) {
-  require 0 <= at < approved.design.solution.size and way is :left | :right and pace is 1 | 10 | 20
-
-  claim if approved.design.picture(title: title) returns picture
-      and adjusted(picture, at, way) returns some(stack) {
-    picture.is_matched_by(play(stack, pace))
-  } by {
-    if approved.design.picture(title: title) returns picture
-        and adjusted(picture, at, way) returns some(stack) {
-      check.holds_on_its_own_table(approved, title, stack, pace)
-      prove is_allowed(picture.solution, picture)
-      check.wins_when_slid(approved, title, at, if way == :left { -4 } else { 4 }, pace)
-    }
-  }
 }

@@ -3,7 +3,7 @@ import random
 import ./album { blank_page }
 import ./attempts { Attempt, exact, nudged, slipped }
 import ./bench { Bench }
-import ./build { left_over, supplies }
+import ./build { is_allowed, left_over, supplies }
 import ./designs {
   approved, at, climbing, cork, cup, design_of, fizz, flat, hasty, nearly_straight, one_change,
   outcome_of, slight, soda_cup, touchy, two_cups, whole_drawer,
@@ -12,6 +12,8 @@ import ./jumbles { jumbles }
 import ./mix { Hue }
 import ./picture { Picture }
 import ./report
+import ./run { play }
+import ./stack { settle }
 
 fn flaw_of(stack: [Piece]) -> Flaw? {
   if outcome_of(design_of(stack)) is :refused(flaw) { flaw } else { none }
@@ -106,7 +108,7 @@ test "a tower that only its picture's small table would skip still counts agains
     (nearly_straight + [cork(188), at(:spoon, 184)], [cup(220), cork(132), cup(140)])
   expect not is_allowed(straightened(spooned), design_of(spooned).picture())
   expect flaw_of(spooned) == :needs_no_lean
-  expect not is_allowed(moved(at_the_edge, 0, 4), design_of(at_the_edge).picture())
+  expect not is_allowed(after_slip(at_the_edge, 0, 4), design_of(at_the_edge).picture())
   expect flaw_of(at_the_edge) == :too_touchy(0, 4, 1)
 }
 

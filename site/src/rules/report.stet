@@ -50,8 +50,8 @@ pub fn refusal(flaw: Flaw, stack: [Piece]) -> Text {
       "It needs no lean, since it also wins when it's straightened, so make a cup have to tip."
     :barely_tilts => "It needs no lean, since no piece tilts as much as three degrees while it's squeezed at pace 10, so make a cup have to tip."
     :loses_at(pace) => "It loses at pace {pace} of 20 on the slider, so watch it at that pace, and mend what goes wrong."
-    :too_touchy(at, slip, pace) => {
-      side = if slip < 0 { "left" } else { "right" }
+    :too_touchy(at, distance, pace) => {
+      side = if distance < 0 { "left" } else { "right" }
       "It loses at pace {pace} with the picked {stack[at].kind.label} a notch to the {side}, so leave more room for that slip."
     }
   }
