@@ -26,6 +26,10 @@ type Try = straight(Pace) | tilt | steady(Pace) | slip(Shake) | nudge(Shake)
 
 // Every try, in the order that they're played. A refusal names the first that goes wrong.
 fn tries(design: Design) -> List<Try> {
+  claim every wanted: Try {
+    if is_due(wanted, design) { result.has(wanted) }
+  }
+
   shakes = shakes_of(design.solution)
   var listed = List<Try>()
   for pace in sample_paces { listed.push(:straight(pace)) }
@@ -38,6 +42,10 @@ fn tries(design: Design) -> List<Try> {
 
 // Each piece in turn goes a notch to the left and then to the right, at each of the sample paces.
 fn shakes_of(stack: [Piece]) -> List<Shake> {
+  claim every shake: Shake {
+    if shake.is_slight(stack) { result.has(shake) }
+  }
+
   var shakes = List<Shake>()
   for at in 0..stack.size {
     for distance in [-notch, notch] {
@@ -110,19 +118,42 @@ spec fn went_well(design: Design, played: Try) -> Bool {
   flaw_in_try(design, played) returns _ and flaw_in_try(design, played) is none
 }
 
+// The tries that an approval rests on.
+spec fn is_due(wanted: Try, design: Design) -> Bool {
+  match wanted {
+    :straight(pace) => pace is 1 | 10 | 20
+    :tilt => true
+    :steady(pace) => 1 <= pace <= 20
+    :slip(shake) | :nudge(shake) => shake.is_slight(design.solution)
+  }
+}
+
+spec fn Shake.is_slight(self, stack: [Piece]) -> Bool {
+  0 <= @at < stack.size and @distance is -4 | 4 and @pace is 1 | 10 | 20
+}
+
 proof fn the_tries_leave_nothing_out(design: Design) {
-  require tries(design) returns _ and every played in tries(design) { went_well(design, played) }
+  require every due: Try {
+    if is_due(due, design) { went_well(design, due) }
+  }
 
-  claim needs_a_lean(design) and tilts(design.solution)
-  claim every pace in 1..=20 { ending(design, design.solution, pace) == :won }
+  claim needs_a_lean(design) by {
+    prove every pace in [1, 10, 20] { went_well(design, :straight(pace)) }
+  }
 
-  claim every at in 0..design.solution.size {
-    forgives(design, after_slip(design.solution, at, -4))
-      and forgives(design, after_slip(design.solution, at, 4))
+  claim tilts(design.solution) by { prove went_well(design, :tilt) }
+
+  claim every pace in 1..=20 { ending(design, design.solution, pace) == :won } by {
+    prove went_well(design, :steady(pace))
   }
 
   claim every at in 0..design.solution.size {
-    forgives(design, after_nudge(design.solution, at, -4))
-      and forgives(design, after_nudge(design.solution, at, 4))
+    every distance in [-4, 4] {
+      forgives(design, after_slip(design.solution, at, distance))
+        and forgives(design, after_nudge(design.solution, at, distance))
+    }
+  } by {
+    prove every pace in [1, 10, 20] { went_well(design, :slip(Shake { at, distance, pace })) }
+    prove every pace in [1, 10, 20] { went_well(design, :nudge(Shake { at, distance, pace })) }
   }
 }

@@ -72,6 +72,16 @@ test "a tower that loses after one nudge is refused, whichever piece was put dow
     == [(4, :purple), (-96, :pink), (-4, :purple), (-44, :pink)]
 }
 
+test "every slip is tried before any nudge, and a piece goes left before it goes right" {
+  listed = tries(design_of(two_cups))
+  expect listed[..6] == [:straight(1), :straight(10), :straight(20), :tilt, :steady(1), :steady(2)]
+  slips = listed.filter_map(it => if it is :slip(shake) { shake } else { none })
+  expect slips[..7].map(shake => (shake.at, shake.distance, Int(shake.pace)))
+    == [(0, -4, 1), (0, -4, 10), (0, -4, 20), (0, 4, 1), (0, 4, 10), (0, 4, 20), (1, -4, 1)]
+  expect listed[24..] == slips.map(it => Try.slip(it)) + slips.map(it => Try.nudge(it))
+  expect listed.size == 72
+}
+
 test "the hasty tower loses at paces 1 to 8" {
   pace = each(1..=20)
   expect flaw_in_try(design_of(hasty), :steady(pace))

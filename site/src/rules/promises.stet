@@ -16,7 +16,6 @@ pub proof fn holds_on_its_own_table(approved: Approved, title: Str, stack: [Piec
     is_allowed(design.solution, picture)
   } by {
     prove ending(design, design.solution, 1) == :won
-    prove is_allowed(design.solution, design.picture_as_built())
   }
 
   claim if design.picture(title: title) returns picture
@@ -60,6 +59,7 @@ pub proof fn a_nudge_is_forgiven(
         and adjusted(picture, at, way) returns some(stack) {
       holds_on_its_own_table(approved, title, stack, pace)
       prove is_allowed(picture.solution, picture)
+      prove stack == nudged
     }
   }
 }
