@@ -172,3 +172,60 @@ test "a mouse on the tray, and a finger on the table, begin to drag sooner" {
   tab.finger_up()
   expect tower(tab) == "purple cup at 12, 0"
 }
+
+fn cups_left(tab: BrowserTab) -> Text {
+  wait(600ms)
+  tab.texts(css(".supply b"))[0]
+}
+
+fn press_and_slide(tab: BrowserTab, pixels: F64) {
+  tab.point_at(supply("cup"), 15.0, 30.0)
+  tab.pointer_down()
+  tab.point_at(supply("cup"), 15.0 + pixels, 30.0)
+}
+
+test "a tap, a key or a click on the tray adds one piece, and a drag or a right click adds none" {
+  set_time_limit(120s)
+  tab = open_phone([])
+  expect cups_left(tab) == "9"
+  tab.tap(supply("cup"))
+  expect cups_left(tab) == "8"
+  tab.press_in(supply("cup"), "enter")
+  expect cups_left(tab) == "7"
+  for pixels in [3.0, 5.0] {
+    press_and_slide(tab, pixels)
+    tab.pointer_up()
+    expect cups_left(tab) == "6"
+  }
+
+  tab.press_in(supply("cup"), "space")
+  expect cups_left(tab) == "5"
+  tab.right_click(supply("cup"))
+  expect cups_left(tab) == "5"
+}
+
+test "on the tray, Escape calls off a tap or a drag, but the browser's click still counts" {
+  set_time_limit(120s)
+  tab = open_phone([])
+  tab.finger_down(supply("cup"), 15.0, 30.0)
+  tab.press("escape")
+  tab.finger_up()
+  expect cups_left(tab) == "9"
+  for (pixels, left) in [(5.0, "9"), (0.0, "8")] {
+    press_and_slide(tab, pixels)
+    tab.press("escape")
+    tab.pointer_up()
+    expect cups_left(tab) == left
+  }
+}
+
+test "a click on the tray adds its piece while a finger is resting on another" {
+  set_time_limit(120s)
+  tab = open_phone([])
+  tab.finger_down(supply("cork"), 15.0, 30.0)
+  press_and_slide(tab, 0.0)
+  tab.pointer_up()
+  expect tower(tab) == "purple cup at 0, 0"
+  tab.finger_up()
+  expect tower(tab) == "cork at -44, 0; purple cup at 0, 0"
+}
