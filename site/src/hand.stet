@@ -8,36 +8,52 @@ import ./rules/carry { Carry }
 import ./rules/pieces { Piece }
 import ./rules/vector { Vector, xy }
 
-// A press becomes a drag once it has moved this many pixels.
+// What a press amounts to. It's only ever one of these, and each adds a piece from the tray at just
+// one moment, so no press adds two.
+type Gesture =
+  // A finger or a pen on the tray. It adds as it lifts, since browsers differ in how far it may
+  // slide and still click.
+  | tap(Supply)
+  // Any other press that stays where it is. On the tray, it adds with the browser's click.
+  | click
+  // A press that has strayed, even if it has come back. It puts its piece where it's let go.
+  | drag
+
+// A tap can stray this many pixels, and a click becomes a drag as soon as it has gone this many.
+const tap_distance = 10.0
 const drag_distance = 4.0
 
-// A touch on the tray is a tap for as long as it stays within this many.
-const tap_distance = 10.0
+// `pixels` is how far the pointer is from where it was pressed.
+fn Gesture.after_moving(self, pixels: F64) -> Gesture {
+  match self {
+    :tap(_) if pixels > tap_distance => :drag
+    :click if pixels >= drag_distance => :drag
+    else => self
+  }
+}
 
-// `page_id` and `stack` are as they were when the press began. `tapped` is what a touch on the tray
-// adds, unless it becomes a drag.
+// This outlasts its press, since the browser's click comes after the release.
+var gesture = Gesture.click
+
+// `page_id` and `stack` are as they were when the press began.
 data Grab {
   carry: Carry,
   page_id: Text,
   stack: List<Piece>,
   pointer_id: Int,
   pressed_at: Vector,
-  tapped: Supply?,
-  has_moved: Bool = false,
   is_over_table: Bool = true,
 }
 
 var grab: Grab? = none
 
-// A browser may send a click after a drag or a tap that's been dealt with here.
-pub var is_click_spent = false
 pub var is_over_something = false
 
 // A drag is forgotten if a key or another finger changes the tower in the middle of it.
 live is_holding =
   @grab is some(held) and held.page_id == game.page.id and held.stack == game.bench.stack
 
-live drag = if @is_holding and @grab?.has_moved == true { @grab } else { none }
+live drag = if @is_holding and @gesture is :drag { @grab } else { none }
 
 pub live carried = @drag?.carry
 
@@ -65,23 +81,21 @@ fn can_start(event: PointerEvent) -> Bool {
   event.button == 0 and (not @is_holding or @grab?.pointer_id == event.id)
 }
 
-fn pick_up(carried: Carry, event: PointerEvent, tapped: Supply? = none) {
+fn pick_up(carried: Carry, event: PointerEvent, begun: Gesture) {
+  @gesture = begun
   @grab = Grab {
     carry: carried,
     page_id: game.page.id,
     stack: game.bench.stack,
     pointer_id: event.id,
     pressed_at: on_screen(event),
-    tapped,
   }
-
-  @is_click_spent = false
 }
 
 pub fn press_tray(supply: Supply, event: PointerEvent) {
   if not can_start(event) { return }
-  tapped: Supply? = if event.touch or event.pen { supply } else { none }
-  pick_up(carry.from_tray(supply, in_scene(event)), event, tapped: tapped)
+  begun: Gesture = if event.touch or event.pen { :tap(supply) } else { :click }
+  pick_up(carry.from_tray(supply, in_scene(event)), event, begun)
 }
 
 pub fn press_table(event: PointerEvent) {
@@ -90,7 +104,7 @@ pub fn press_table(event: PointerEvent) {
   piece = carry.piece_at(game.bench.run, point)
   game.select(piece)
   if piece is some(at) {
-    pick_up(carry.from_tower(game.bench.stack, at, point), event)
+    pick_up(carry.from_tower(game.bench.stack, at, point), event, :click)
   } else if is_on_lemon(point) {
     game.squeeze()
   }
@@ -102,32 +116,41 @@ pub fn move(event: PointerEvent) {
   if edit @grab is some(held) and held.pointer_id == event.id {
     held.carry.pointer = point
     held.is_over_table = is_in_view(point)
-    distance = (on_screen(event) - held.pressed_at).length()
-    is_far = if held.tapped is none { distance >= drag_distance } else { distance > tap_distance }
-    if is_far { held.has_moved = true }
+    @gesture = @gesture.after_moving((on_screen(event) - held.pressed_at).length())
   }
 }
 
-// A piece that's let go away from the table goes back in the tray.
 pub fn release(event: PointerEvent) {
   game.let_go()
   if @grab?.pointer_id != event.id { return }
-  if copy @drag is some(held) {
-    if held.is_over_table {
-      game.place(copy @landing, held.carry.cargo is :soda)
-    } else if held.carry.origin() is some(at) {
-      game.put_back(at)
-    }
-  } else if copy @grab is some(held) and not held.has_moved and held.tapped is some(supply) {
-    // Browsers differ in how far a finger may slide and still click, so this doesn't wait for one.
-    game.add(supply)
+  match copy @gesture {
+    :tap(supply) => game.add(supply)
+    :click => {}
+    :drag => put_down()
   }
 
-  cancel()
+  @grab = none
+}
+
+// A browser may also click after a tap or a drag, which `release` has already dealt with. Enter and
+// the space bar click without any press, and so with a count of 0.
+pub fn click_tray(supply: Supply, event: PointerEvent) {
+  is_by_key = event.click_count == 0
+  follows_tap_or_drag = @grab is none and @gesture is not :click
+  if is_by_key or not follows_tap_or_drag { game.add(supply) }
+}
+
+// A piece that's let go away from the table goes back in the tray.
+fn put_down() {
+  held = copy @drag else return
+  if held.is_over_table {
+    game.place(copy @landing, held.carry.cargo is :soda)
+  } else if held.carry.origin() is some(at) {
+    game.put_back(at)
+  }
 }
 
 pub fn cancel() {
   game.let_go()
-  if @grab is some(held) { @is_click_spent = held.has_moved or held.tapped is not none }
   @grab = none
 }

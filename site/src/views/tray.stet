@@ -33,7 +33,7 @@ view SupplyButton(supply: Supply) {
     on.pointerup={hand.release(event)}
     on.pointercancel={hand.cancel()}
     on.touchend={event.prevent_default()}
-    on.click={if event.click_count == 0 or not hand.is_click_spent { game.add(supply) }}
+    on.click={hand.click_tray(supply, event)}
   >
     <canvas aria-hidden="true" on.mount={paint_supply(element, supply)}></canvas>
     <small>
