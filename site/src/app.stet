@@ -5,7 +5,8 @@ import ./commands
 import ./game
 import ./homemade
 import ./progress
-import ./rules/album { our_pages, pictures }
+import ./rules/our_pictures { pictures }
+import ./rules/pages { our_pages }
 import ./sharing { BrowserCopier, Copier }
 import ./sound
 import ./views/arrival { Arrival }
@@ -76,7 +77,7 @@ view HomemadeAlbum() {
   }
 }
 
-view PageButton(page: album.Page, name: Str, number: Int) {
+view PageButton(page: pages.Page, name: Str, number: Int) {
   is_solved = progress.is_solved(page.id)
 
   <button

@@ -1,10 +1,10 @@
 // The picture that's up, the tower that's being built for it, and the squeeze.
 import ./homemade
 import ./progress
-import ./rules/album { Page, our_pages }
 import ./rules/bench { Adjustment, Bench }
 import ./rules/body { tick }
 import ./rules/build { Supply }
+import ./rules/pages { Page, our_pages }
 import ./rules/run { Pace }
 import ./rules/stack { Placed }
 import ./rules/tables

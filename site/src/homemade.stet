@@ -2,9 +2,9 @@
 import page
 import storage
 import ./progress
-import ./rules/album { Page }
 import ./rules/check { Approved }
 import ./rules/link { Titled }
+import ./rules/pages { Page }
 import ./rules/titles { Title }
 import ./rules/wall { Wall }
 

@@ -4,8 +4,8 @@ import router
 import ./checking
 import ./game
 import ./homemade
-import ./rules/album { Page }
 import ./rules/link
+import ./rules/pages { Page }
 import ./rules/wall
 
 const damaged = "This link is damaged, so ask your friend to send it again."

@@ -1,4 +1,4 @@
-import ./album { pictures }
+import ./our_pictures { pictures }
 
 // Says where the pieces were in each attempt that lost, and its pace.
 fn losses(attempts: [Attempt]) -> List<(List<Int>, Int)> {

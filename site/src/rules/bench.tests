@@ -1,9 +1,9 @@
-import ./album { pages }
 import ./designs { cork, cup, design_of, two_cups }
+import ./our_pictures { pictures, pictures_and_blank }
 import ./tables
 
 test "each change can be undone, and a refused one isn't a step" {
-  var bench = Bench(pages[0], [])
+  var bench = Bench(pictures[0], [])
   expect bench.add(:piece(:cup)) and bench.adjust(:right)
   expect not bench.add(:soda) and not bench.add(:piece(:ruler))
   expect bench.stack == [Piece { kind: :cup, x: 4 }]
@@ -14,7 +14,7 @@ test "each change can be undone, and a refused one isn't a step" {
 }
 
 test "changing the tower in the middle of a squeeze starts the try again" {
-  var bench = Bench(pages[0], pages[0].solution)
+  var bench = Bench(pictures[0], pictures[0].solution)
   for _ in 0..300 { bench.step(10) }
   bench.select_next()
   expect bench.run.has_begun
@@ -23,7 +23,7 @@ test "changing the tower in the middle of a squeeze starts the try again" {
 }
 
 test "a saved tower that isn't allowed is left out" {
-  expect Bench(pages[3], pages[2].solution).stack == pages[3].fixtures()
+  expect Bench(pictures[3], pictures[2].solution).stack == pictures[3].fixtures()
 }
 
 fn homemade_bench(saved: [Piece]) -> Bench {
@@ -61,13 +61,13 @@ test "a borrowed table is given back as soon as the tower fits, and only Undo bo
 }
 
 test "every page opens on a clear table, where only a mobile's parts hang in the air" {
-  bench = Bench(each(pages), [])
+  bench = Bench(each(pictures_and_blank), [])
   expect bench.is_clear() and is_allowed(bench.stack, bench.picture)
   expect bench.stack.all(piece => (piece.hung_at != 0) == piece.kind.hangs())
 }
 
 test "a retry is exactly the first try again" {
-  var bench = Bench(pages[7], pages[7].solution)
+  var bench = Bench(pictures[7], pictures[7].solution)
   first = copy bench.run
   for _ in 0..each(1, 200, 2000) { bench.step(20) }
   bench.retry()
@@ -77,10 +77,10 @@ test "a retry is exactly the first try again" {
 type Move = add(Supply) | adjust(Adjustment) | next | put_back | undo | clear | solve | squeeze
 
 test "whatever a player does, the tower is allowed, is the one being tried, and comes to rest" (
-  page: u8,
+  number: u8,
   moves: List<Move>,
 ) {
-  var bench = Bench(pages[Int(page) % pages.size], [])
+  var bench = Bench(pictures_and_blank[Int(number) % pictures_and_blank.size], [])
   for move in moves {
     match move {
       :add(supply) => _ = bench.add(supply)

@@ -1,8 +1,8 @@
-import ./album { pages }
+import ./our_pictures { blank_picture, pictures }
 
 const tower = [Piece { kind: :cork, x: 0 }, Piece { kind: :cup, x: 20 }]
 
-fn blank_bench() -> Bench { Bench(pages[pages.size - 1], tower) }
+fn blank_bench() -> Bench { Bench(blank_picture, tower) }
 
 test "a piece that's picked up by its corner doesn't jump" {
   var carried = from_tower(tower, 1, xy(48, 100))
@@ -29,7 +29,7 @@ test "soda goes only into a vessel that's near" {
 }
 
 test "every solution can be built by dragging its pieces in, from the bottom up" {
-  picture = each(pages.filter(page => not page.is_blank()))
+  picture = each(pictures)
   var bench = Bench(picture, [])
   wanted = settle(picture.solution).sorted_by(spot => (spot.base, spot.piece.x))
   for spot in wanted.filter(spot => not spot.piece.kind.is_fixture()) {

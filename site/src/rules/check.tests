@@ -1,6 +1,5 @@
 import math { pi }
 import random
-import ./album { blank_page }
 import ./attempts { Attempt, exact, nudged, slipped }
 import ./bench { Bench }
 import ./build { is_allowed, left_over, supplies }
@@ -10,6 +9,7 @@ import ./designs {
 }
 import ./jumbles { jumbles }
 import ./mix { Hue }
+import ./our_pictures { blank_picture }
 import ./picture { Picture }
 import ./report
 import ./run { play }
@@ -26,7 +26,7 @@ test "a tower that leans and forgives is passed as it is" {
 
 test "a tower of the whole drawer can pass" {
   set_time_limit(120s)
-  expect supplies(blank_page).all(supply => left_over(supply, blank_page, whole_drawer) == 0)
+  expect supplies(blank_picture).all(supply => left_over(supply, blank_picture, whole_drawer) == 0)
   expect flaw_of(whole_drawer) is none
 }
 
@@ -53,7 +53,7 @@ test "a tower that never tilts three degrees needs no lean" {
 test "on random towers, a tilt is found just where a player would see three degrees" {
   set_time_limit(120s)
   var close = Set<Bool>()
-  for stack in jumbles(blank_page) {
+  for stack in jumbles(blank_picture) {
     for size in 1..=min(stack.size, 8) {
       degrees = greatest_tilt(stack[..size])
       expect tilts(stack[..size]) == (degrees >= 3.0)
@@ -103,13 +103,13 @@ test "a slip past the table's edge, or up through the ceiling, is skipped" {
   // Moved left, the last cork would land on the column beside it, which can't take another.
   extra: List<Piece> = each([cup(348)], List.filled(8, cork(-300)) + [cork(-276)])
   design = design_of(two_cups + extra)
-  expect slipped(design.picture(), 10).any(it => not is_allowed(it.stack, blank_page))
+  expect slipped(design.picture(), 10).any(it => not is_allowed(it.stack, blank_picture))
   expect outcome_of(design) is :passed(_)
 }
 
 test "a straightened tower that's past the table's edge is skipped" {
   stack = nearly_straight + [cork(320), at(:ruler, 240)]
-  expect not is_allowed(straightened(stack), blank_page)
+  expect not is_allowed(straightened(stack), blank_picture)
   expect flaw_of(stack) != :needs_no_lean
 }
 
@@ -124,7 +124,7 @@ test "a tower that only its picture's small table would skip still counts agains
 
 // The most that a player sees any piece tilt, in degrees, from the first drop at pace 10.
 fn greatest_tilt(stack: [Piece]) -> F64 {
-  var bench = Bench(blank_page, stack), greatest = 0.0
+  var bench = Bench(blank_picture, stack), greatest = 0.0
   while not bench.run.is_over() {
     bench.step(10)
     for body in bench.run.tower.bodies { greatest = max(greatest, body.pose.angle.abs()) }
@@ -135,7 +135,7 @@ fn greatest_tilt(stack: [Piece]) -> F64 {
 
 // The ticket's rules 2 to 5, by way of the tries that our own pictures are proved by.
 fn first_broken_rule(design: Design) -> Int? {
-  picture = Picture { ..design.picture(), ceiling: blank_page.ceiling }
+  picture = Picture { ..design.picture(), ceiling: blank_picture.ceiling }
   cups = design.solution.filter(piece => piece.kind == :cup)
   began = cups.map(piece => if piece.has_soda { Hue.blue_green } else { Hue.purple })
   if List.filled_by(cups.size, i => i).count(i => design.hues[i] != began[i]) < 2 { return 2 }
@@ -150,7 +150,11 @@ fn first_broken_rule(design: Design) -> Int? {
   if greatest_tilt(design.solution) < 3.0 { return 3 }
   if exact(picture).any(attempt => not attempt.wins()) { return 4 }
   slips = [1, 10, 20].flat_map(pace => slipped(picture, pace) + nudged(picture, pace))
-  if slips.any(slip => is_allowed(slip.stack, blank_page) and not slip.wins()) { 5 } else { none }
+  if slips.any(slip => is_allowed(slip.stack, blank_picture) and not slip.wins()) {
+    5
+  } else {
+    none
+  }
 }
 
 test "on towers near the ticket's, the check agrees with a plain reading of its rules" {

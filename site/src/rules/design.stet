@@ -1,8 +1,8 @@
 // A picture that a player has made, apart from its title.
-import ./album { blank_page, drawn }
 import ./build
 import ./mix { Hue }
-import ./picture { Picture }
+import ./our_pictures { blank_picture }
+import ./picture { Picture, drawn }
 import ./pieces { Piece, notch }
 import ./run { Run }
 import ./tables
@@ -28,7 +28,7 @@ fn Design.cups(self) -> List<Piece> { @solution.filter(piece => piece.kind == :c
 
 // Whether a hand could build it on the blank page. Only such a design has a picture.
 pub fn Design.is_buildable(self) -> Bool {
-  build.is_allowed(@solution, blank_page)
+  build.is_allowed(@solution, blank_picture)
     and @solution.all(piece => piece.x % notch == 0)
     and @hues.size == @cups().size
 }
@@ -46,9 +46,9 @@ pub fn Design.picture(self, title: Str = "") -> Picture {
 
 // The picture on the blank page's table, where it's checked.
 pub fn Design.picture_as_built(self) -> Picture {
-  claim result.solution == @solution and result.ceiling == blank_page.ceiling
+  claim result.solution == @solution and result.ceiling == blank_picture.ceiling
 
-  drawn("", note, ceiling: blank_page.ceiling, hues: @hues, solution: @solution)
+  drawn("", note, ceiling: blank_picture.ceiling, hues: @hues, solution: @solution)
 }
 
 // How many cups end another color than they came from the tray.

@@ -26,7 +26,7 @@ test "a picture has the colors that its cups ended, and its tray has the soda" {
 }
 
 test "whatever the tower, no cup can stand in for two of its picture's cups" {
-  for solution in jumbles(blank_page) {
+  for solution in jumbles(blank_picture) {
     hues = List.filled(solution.count(piece => piece.kind == :cup), Hue.pink)
     goals = Design { solution, hues }.picture().goals
     for i, goal in goals { expect goals[..i].all(other => goal.is_clear_of(other)) }

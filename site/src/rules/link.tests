@@ -1,6 +1,6 @@
-import ./album { blank_page }
 import ./designs { at, cork, design_of, soda_cup, two_cups }
 import ./jumbles { jumbles }
+import ./our_pictures { blank_picture }
 
 // These were worked out from the layout by another program. If they change, links that were sent
 // stop working.
@@ -25,7 +25,7 @@ test "links that have been sent go on meaning the same" {
 
 test "any tower on the blank page comes back from its link" {
   title: Title = each("?", "#100% & more", "👩‍👩‍👧‍👦 塔")
-  for solution in jumbles(blank_page) {
+  for solution in jumbles(blank_picture) {
     hues = solution.filter(piece => piece.kind == :cup).map(cup => Hue.all[cup.x.floor_mod(3)])
     titled = Titled { title, design: Design { solution, hues } }
     expect read(write(titled)) == titled

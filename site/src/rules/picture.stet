@@ -14,6 +14,21 @@ pub data Goal { x: Int, base: Int, hue: Hue }
 // and its other pieces are the kit. Nothing can be built above `ceiling`.
 pub data Picture { title: Text, note: Text, ceiling: Int, goals: List<Goal>, solution: List<Piece> }
 
+// A picture of a solution's cups, whose colors are listed in the order that they're stacked.
+pub fn drawn(
+  title: Str,
+  note: Str,
+  ceiling: Int = 0,
+  hues: [Hue] = [],
+  solution: [Piece] = [],
+) -> Picture {
+  cups = settle(solution).filter(spot => spot.piece.kind == :cup)
+  if cups.size != hues.size { panic("each cup of a picture needs one color") }
+  goals =
+    List.filled_by(cups.size, i => Goal { x: cups[i].piece.x, base: cups[i].base, hue: hues[i] })
+  Picture { title, note, ceiling, goals, solution }
+}
+
 pub fn Picture.fixtures(self) -> List<Piece> { @solution.filter(piece => piece.kind.is_fixture()) }
 
 // How far the table goes on each side of its middle.

@@ -1,7 +1,7 @@
-import ./album { pages, pictures }
 import ./bumps { press_at_bumps }
 import ./jumbles { jumbles }
 import ./mix { Hue }
+import ./our_pictures { pictures, pictures_and_blank }
 import ./pieces { Kind }
 
 fn at(kind: Kind, x: Int) -> Piece { Piece { kind, x } }
@@ -160,7 +160,7 @@ test "a cup that's leaning on another doesn't creep on and pour after the verdic
 
 test "on any page, a try that's over has nothing more to come" {
   set_time_limit(300s)
-  towers = jumbles(pages[each(0..pages.size)])
+  towers = jumbles(pictures_and_blank[each(0..pictures_and_blank.size)])
   expect towers.filter(stack => not play(stack, 10).would_stay_put()) == []
 }
 

@@ -1,8 +1,8 @@
 // The proof that every picture can be solved by a slightly shaky hand. The compiler plays each try
 // by the game's own rules as it works out these constants, and the claim is about what it found.
 // The page doesn't import this file. If the claim fails, attempts.tests names the try that lost.
-import ./album { pictures }
 import ./attempts { Attempt, exact, nudged, slipped }
+import ./our_pictures { pictures }
 
 // Slips and nudges are played at both ends of the slider, and where it starts. Slips at the other
 // paces are tested.

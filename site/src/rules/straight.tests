@@ -1,7 +1,7 @@
 // A perfectly straight tower gets you nowhere. These tests try hard to win with one.
 import random
-import ./album { pictures }
 import ./build { is_allowed, left_over }
+import ./our_pictures { pictures }
 import ./picture { Goal, Picture, leeway }
 import ./pieces { Kind, Piece, notch, overlap }
 import ./run { Run, play }

@@ -1,10 +1,10 @@
-import ./album { blank_page, pictures }
 import ./attempts { exact, slipped }
 import ./bench { Bench }
 import ./design { Design }
 import ./designs { approved, at, cork, cup, four_cups, lofty, three_corks, two_cups }
 import ./jumbles { jumbles }
 import ./mix { Hue }
+import ./our_pictures { blank_picture, pictures }
 import ./pieces { Piece }
 import ./stack { settle }
 
@@ -14,7 +14,7 @@ fn picture_of(solution: [Piece]) -> Picture {
 }
 
 test "the tables are those of picture 1, picture 3 and the blank page" {
-  ours = [pictures[0], pictures[2], blank_page]
+  ours = [pictures[0], pictures[2], blank_picture]
   expect ours.map(picture => picture.ceiling) == [small, middling, great]
   expect ours.map(it => (it.ceiling, it.reach())) == [(200, 253), (290, 313), (390, 380)]
 }
@@ -79,7 +79,7 @@ fn plain_choice(stack: [Piece]) -> Int {
 
 test "on random towers, the choice agrees with a plain reading of the rule" {
   var seen = Set<Int>()
-  for stack in jumbles(blank_page) {
+  for stack in jumbles(blank_picture) {
     for size in 0..=stack.size {
       picture = picture_of(stack[..size])
       expect picture.ceiling == plain_choice(stack[..size])
@@ -93,7 +93,7 @@ test "on random towers, the choice agrees with a plain reading of the rule" {
 
 test "the same squeeze leaves the same in every cup, on whichever table" {
   set_time_limit(120s)
-  drawer = blank_page.under(small)
+  drawer = blank_picture.under(small)
   pours_past_the_edge = [at(:teapot, 212), cork(132), cork(132), cup(152)]
   var puddles_differed = false
   for i, stack in jumbles(drawer) + [pours_past_the_edge] {

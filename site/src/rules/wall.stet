@@ -1,8 +1,8 @@
 // The homemade pictures, in the order that they were hung.
 import json { Json }
-import ./album { Page }
 import ./check { Approved }
 import ./link { Titled }
+import ./pages { Page }
 import ./picture { Picture }
 import ./stack { settle }
 import ./titles { Title }

@@ -3,7 +3,7 @@ import browser
 import icons { Icon }
 import widgets/dialog
 import ../homemade
-import ../rules/album { Page }
+import ../rules/pages { Page }
 import ../sharing { Copier }
 
 pub view KeepsakeTools(page: Page) {

@@ -8,9 +8,9 @@ import ../art/scene
 import ../art/sheet
 import ../game
 import ../hand
-import ../rules/album { our_pages }
 import ../rules/build
 import ../rules/carry { Carry }
+import ../rules/pages { our_pages }
 import ../rules/report
 import ../rules/run { Run }
 import ./tray { PieceTools }

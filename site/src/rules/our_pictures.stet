@@ -1,8 +1,6 @@
-// The pictures, in the order that they're taped up.
-import ./mix { Hue }
-import ./picture { Goal, Picture }
+// Our fourteen pictures, in the order that they're taped up.
+import ./picture { Picture, drawn }
 import ./pieces { Kind, Piece }
-import ./stack { settle }
 
 pub const pictures: List<Picture> = [
   drawn(
@@ -134,8 +132,8 @@ pub const pictures: List<Picture> = [
   ),
 ]
 
-// The page after them has nothing to solve, so its `solution` is only its kit.
-pub const blank_page = Picture {
+// The blank page's picture has nothing to solve, so its `solution` is only its kit.
+pub const blank_picture = Picture {
   title: "Your Own Mess",
   note: "There's no picture this time. Here's everything in the drawer, so see what you can make. A good mess can become a picture.",
   ceiling: 390,
@@ -149,16 +147,7 @@ pub const blank_page = Picture {
     + List.filled(2, at(:teapot, 0)),
 }
 
-pub const pages: List<Picture> = pictures + [blank_page]
-
-// A picture as it hangs in the album. Its tower and its solved mark are saved under its id.
-// `code` is the text of its link, which only a homemade one has.
-pub data Page { key id: Text, picture: Picture, code: Text? = none }
-
-pub fn Page.is_homemade(self) -> Bool { @code is not none }
-
-// Ours go by their titles, so that they can be reordered without anyone losing their place.
-pub const our_pages: List<Page> = pages.map(picture => Page { id: picture.title, picture })
+pub const pictures_and_blank: List<Picture> = pictures + [blank_picture]
 
 const crowded_count: Int = pictures.count(is_crowded)
 
@@ -171,21 +160,6 @@ fn is_crowded(picture: Picture) -> Bool {
   }
 
   false
-}
-
-// A picture of a solution's cups, whose colors are listed in the order that they're stacked.
-pub fn drawn(
-  title: Str,
-  note: Str,
-  ceiling: Int = 0,
-  hues: [Hue] = [],
-  solution: [Piece] = [],
-) -> Picture {
-  cups = settle(solution).filter(spot => spot.piece.kind == :cup)
-  if cups.size != hues.size { panic("each cup of a picture needs one color") }
-  goals =
-    List.filled_by(cups.size, i => Goal { x: cups[i].piece.x, base: cups[i].base, hue: hues[i] })
-  Picture { title, note, ceiling, goals, solution }
 }
 
 fn at(kind: Kind, x: Int) -> Piece { Piece { kind, x } }
