@@ -31,7 +31,7 @@ view Page() {
   >
     <header>
       <h1><Lettering words="The Leaning Pink Tower"/></h1>
-      <Album/>
+      <OurPageButtons/>
       <button
         class="icon"
         aria-label={if progress.is_muted { "Turn sound on" } else { "Turn sound off" }}
@@ -44,7 +44,7 @@ view Page() {
       </button>
       <Help/>
     </header>
-    <HomemadeAlbum/>
+    <AlbumPageButtons/>
     <main>
       <TapedPicture/>
       <Stage/>
@@ -57,7 +57,7 @@ view Page() {
   </div>
 }
 
-view Album() {
+view OurPageButtons() {
   <nav class="album" aria-label="Pictures">
     for i, page in our_pages {
       <PageButton page={page} name={page.picture.title} number={i + 1}/>
@@ -66,7 +66,7 @@ view Album() {
 }
 
 // These carry on from our numbers, which also tell apart two that have the same title.
-view HomemadeAlbum() {
+view AlbumPageButtons() {
   if not homemade.pages.is_empty() {
     <nav class="album homemade" aria-label="Homemade pictures">
       for i, page in homemade.pages {

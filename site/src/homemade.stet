@@ -2,14 +2,15 @@
 import page
 import storage
 import ./progress
+import ./rules/album { Album }
 import ./rules/check { Approved }
 import ./rules/link { Titled }
 import ./rules/pages { Page }
 import ./rules/titles { Title }
-import ./rules/wall { Wall }
 
-// This is apart from the towers, so that hanging a picture never writes over one.
-live saved = storage.slot("leaning-pink-tower-wall", Wall())
+// This is apart from the towers, so that hanging a picture never writes over one. Its key
+// has to stay, since people's albums are saved under it.
+live saved = storage.slot("leaning-pink-tower-wall", Album())
 
 pub live pages = @saved.value.pages()
 pub live is_full = @saved.value.is_full()

@@ -2,11 +2,11 @@
 import ./checking
 import ./game
 import ./homemade
+import ./rules/album
 import ./rules/check { Approved, Flaw }
 import ./rules/design { Design }
 import ./rules/report
 import ./rules/titles { Title }
-import ./rules/wall
 
 pub type Step = idle | checking(share_done: F64) | refused(reason: Text) | naming(Approved)
 
@@ -36,7 +36,7 @@ pub action begin() {
   skip if running
 
   if homemade.is_full {
-    @step = :refused(wall.no_room)
+    @step = :refused(album.no_room)
     return
   }
 

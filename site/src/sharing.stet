@@ -4,9 +4,9 @@ import router
 import ./checking
 import ./game
 import ./homemade
+import ./rules/album
 import ./rules/link
 import ./rules/pages { Page }
-import ./rules/wall
 
 const damaged = "This link is damaged, so ask your friend to send it again."
 const too_much = "This link's picture uses more than the blank page allows."
@@ -56,10 +56,10 @@ fn receive(code: Str) -> Receipt {
   titled = link.read(code) else return :refused(damaged)
   if not titled.design.is_buildable() { return :refused(too_much) }
   if homemade.find(titled) is some(page) { return :hung(page) }
-  if homemade.is_full { return :refused(wall.no_room) }
+  if homemade.is_full { return :refused(album.no_room) }
   :passed(approved) = await checking.examine(titled.design, share => @opening = :checking(share))
     else return :refused(unfair)
-  :hung(homemade.hang_once(titled.title, approved) else return :refused(wall.no_room))
+  :hung(homemade.hang_once(titled.title, approved) else return :refused(album.no_room))
 }
 
 // Stops a link's check, or puts its refusal away.

@@ -119,7 +119,7 @@ test "a full album refuses a new link, opens a known one, and has room after a t
   tab = open_album(numbered_titles(30))
   before = all_saved(tab)
   follow(tab, link_to("Fizz!", design_of(fizz)))
-  expect refusal(tab) == wall.no_room and all_saved(tab) == before
+  expect refusal(tab) == album.no_room and all_saved(tab) == before
   follow(tab, link_to("No. 12", design_of(two_cups)))
   expect heading(tab) == "No. 12" and homemade_count(tab) == 30 and tab.count(css("dialog")) == 0
   take_down(tab)

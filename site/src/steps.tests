@@ -1,10 +1,10 @@
 // The things that a person does on the page, for its tests to share.
 import json
 import test_tabs { BrowserTab, TestColor, becomes_true, css, open_blank_tab, open_tab, wait }
+import ./rules/album { Album }
 import ./rules/designs { approved, two_cups }
 import ./rules/pieces { Piece }
 import ./rules/titles { Title }
-import ./rules/wall { Wall }
 
 pub fn open_game() -> BrowserTab {
   tab = open_tab("/")
@@ -15,12 +15,12 @@ pub fn open_game() -> BrowserTab {
 
 // Opens the game with this tower on the blank page, and a homemade picture for each title.
 pub fn open_album(titles: [Title], mess: [Piece] = [], has_touch: Bool = false) -> BrowserTab {
-  var wall = Wall()
+  var album = Album()
   passed = approved(two_cups)
-  for i, title in titles { _ = wall.hang("id {i}", title, passed) }
+  for i, title in titles { _ = album.hang("id {i}", title, passed) }
   tab = open_blank_tab()
   if has_touch { tab.add_touch_screen() }
-  tab.store(:local, "leaning-pink-tower-wall", json.encode(wall))
+  tab.store(:local, "leaning-pink-tower-wall", json.encode(album))
   towers = `{"Your Own Mess":` + json.encode<List<Piece>>(mess) + `}`
   tab.store(:local, "leaning-pink-tower", `{"last_open":"Your Own Mess","towers":` + towers + `}`)
   tab.visit("/")

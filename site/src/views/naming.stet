@@ -1,9 +1,9 @@
 import unicode
 import widgets/dialog
 import ../making
+import ../rules/album
 import ../rules/check { Approved }
 import ../rules/titles { Title }
-import ../rules/wall
 import ./lettering { Lettering }
 
 // Asks for the title of a picture that has passed its check.
@@ -16,7 +16,7 @@ pub view Naming(approved: Approved) {
     if titles.fault_in(trimmed) is some(fault) {
       @problem = fault
     } else if not making.finish(Title(trimmed), approved) {
-      @problem = wall.no_room
+      @problem = album.no_room
     }
   }
 

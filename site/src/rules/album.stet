@@ -1,4 +1,4 @@
-// The homemade pictures, in the order that they were hung.
+// The album holds a player's homemade pictures, in the order that they were hung.
 import json { Json }
 import ./check { Approved }
 import ./link { Titled }
@@ -15,11 +15,11 @@ pub const no_room =
 // A picture is kept as the text of its link, so one that's been tampered with can't be read.
 data Hung { id: Text, code: Text }
 
-pub type Wall { hung: List<Hung> = [] }
+pub type Album { hung: List<Hung> = [] }
 
-pub Wall is Json
+pub Album is Json
 
-pub fn Wall.new() -> Wall { Wall {} }
+pub fn Album.new() -> Album { Album {} }
 
 fn Hung.page(self) -> Page? {
   titled = try link.read(@code)
@@ -27,12 +27,12 @@ fn Hung.page(self) -> Page? {
   Page { id: @id, picture: titled.design.picture(title: titled.title), code: @code }
 }
 
-pub fn Wall.pages(self) -> List<Page> { @hung.filter_map(it => it.page()) }
+pub fn Album.pages(self) -> List<Page> { @hung.filter_map(it => it.page()) }
 
-pub fn Wall.is_full(self) -> Bool { @pages().size >= most_pictures }
+pub fn Album.is_full(self) -> Bool { @pages().size >= most_pictures }
 
 // The first picture with this title and design, which has to be a buildable one.
-pub fn Wall.find(self, titled: Titled) -> Page? {
+pub fn Album.find(self, titled: Titled) -> Page? {
   wanted = titled.design.picture(title: titled.title)
   @pages().first_where(page => are_alike(page.picture, wanted))
 }
@@ -47,7 +47,7 @@ fn are_alike(a: Picture, b: Picture) -> Bool {
 }
 
 // Gives none if there's no room. No picture may ever have had this id before.
-pub fn Wall.hang(edit self, id: Str, title: Title, approved: Approved) -> Page? {
+pub fn Album.hang(edit self, id: Str, title: Title, approved: Approved) -> Page? {
   claim (result is none) == (old self).is_full()
   claim if result is none { identical(self, old self) }
 
@@ -67,7 +67,7 @@ pub fn Wall.hang(edit self, id: Str, title: Title, approved: Approved) -> Page? 
   newest.page() else panic("a picture that has passed can be read back")
 }
 
-pub fn Wall.take_down(edit self, id: Str) {
+pub fn Album.take_down(edit self, id: Str) {
   claim @hung == (old @hung).filter(it => it.id != id)
 
   @hung.retain(it => it.id != id)
