@@ -1,8 +1,7 @@
 // Reads the canvas back, to see that liquid is drawn in its own color wherever it is.
-import json
-import test_tabs { BrowserTab, css, open_blank_tab, wait }
+import test_tabs { BrowserTab, css, wait }
 import ./rules/pieces { Kind, Piece }
-import ./steps { color_near, hold_squeeze, pixel, status }
+import ./steps { color_near, hold_squeeze, open_mess, pixel, status }
 
 with test_tabs
 
@@ -10,12 +9,8 @@ fn at(kind: Kind, x: Int) -> Piece { Piece { kind, x } }
 fn with_soda(kind: Kind, x: Int) -> Piece { Piece { kind, x, has_soda: true } }
 
 // Opens the blank page with a tower on it, ready to be squeezed hard.
-fn open_mess(take stack: List<Piece>) -> BrowserTab {
-  tab = open_blank_tab()
-  saved = `{"last_open":"Your Own Mess","towers":{"Your Own Mess":` + json.encode(stack) + `}}`
-  tab.store(:local, "leaning-pink-tower", saved)
-  tab.visit("/")
-  tab.set_frame_rate(5)
+fn open_for_squeezing(stack: [Piece]) -> BrowserTab {
+  tab = open_mess(stack)
   tab.type("Drops a second", "20")
   wait(1s)
   tab
@@ -36,7 +31,7 @@ const three_spills: List<Piece> = [
 
 test "each puddle is the color of what was spilled there" {
   set_time_limit(120s)
-  tab = open_mess(three_spills)
+  tab = open_for_squeezing(three_spills)
   places = [-94.0, 10.0, 306.0]
   expect places.map(x => color(tab, x, -4.0)) == ["none", "none", "none"]
   squeeze_dry(tab)
@@ -45,7 +40,7 @@ test "each puddle is the color of what was spilled there" {
 
 test "a drop in the air is the color of where it came from" {
   set_time_limit(120s)
-  tab = open_mess(three_spills)
+  tab = open_for_squeezing(three_spills)
   places = [(-103.0, 44.0), (-3.0, 190.0), (300.0, 34.0)]
   expect places.map(((x, y)) => color(tab, x, y)) == ["none", "none", "none"]
   hold_squeeze(tab, 400ms)
@@ -54,7 +49,7 @@ test "a drop in the air is the color of where it came from" {
 
 test "lemon that meets no juice makes a yellow puddle" {
   set_time_limit(120s)
-  tab = open_mess([])
+  tab = open_for_squeezing([])
   expect color(tab, 0.0, -8.0) == "none"
   squeeze_dry(tab)
   expect color(tab, 0.0, -8.0) == "yellow"
@@ -62,7 +57,7 @@ test "lemon that meets no juice makes a yellow puddle" {
 
 test "what a teapot pours past the edge of the table makes a puddle that can be seen" {
   set_time_limit(120s)
-  tab = open_mess([at(:teapot, 320), at(:cork, 240), at(:cork, 240), at(:cup, 260)])
+  tab = open_for_squeezing([at(:teapot, 320), at(:cork, 240), at(:cork, 240), at(:cup, 260)])
   expect color(tab, 360.0, -6.0) == "none"
   squeeze_dry(tab)
   expect color(tab, 360.0, -6.0) == "pink"
@@ -70,7 +65,7 @@ test "what a teapot pours past the edge of the table makes a puddle that can be 
 
 test "foam is blue-green, and its puddles stay so after their cup has turned pink" {
   set_time_limit(120s)
-  tab = open_mess([with_soda(:cup, 0)])
+  tab = open_for_squeezing([with_soda(:cup, 0)])
   expect color(tab, 0.0, 66.0) == "none"
   hold_squeeze(tab, 800ms)
   expect color(tab, 0.0, 66.0) == "blue-green"
@@ -81,7 +76,7 @@ test "foam is blue-green, and its puddles stay so after their cup has turned pin
 
 test "a teapot and a sponge show the color of what's in them" {
   set_time_limit(120s)
-  tab = open_mess([
+  tab = open_for_squeezing([
     at(:teapot, -300), with_soda(:teapot, -200), at(:sponge, 0), at(:cork, 0), at(:cup, 0),
   ])
 
@@ -100,7 +95,7 @@ fn is_putty(tab: BrowserTab, x: F64, y: F64) -> Bool {
 
 test "only a cup that hangs from a cork by its corner has putty at the joint" {
   set_time_limit(120s)
-  tab = open_mess([
+  tab = open_for_squeezing([
     at(:cork, -280), at(:cup, -312), at(:cork, -140), at(:cup, -124), at(:cork, 0), at(:cup, 12),
     at(:cork, 140), at(:cup, 140), at(:cork, 280), at(:cork, 296),
   ])

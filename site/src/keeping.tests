@@ -1,7 +1,9 @@
 // Homemade pictures in the album.
 import test_tabs { css, wait }
+import ./progress { store_progress }
+import ./rules/designs { cup }
 import ./steps {
-  drops_left, heading, hold_squeeze, homemade_count, numbered_titles, open_album, open_game, supply,
+  drops_left, heading, hold_squeeze, homemade_count, numbered_titles, open_mess, open_game, supply,
   take_down, tower, win_by_peeking,
 }
 
@@ -9,7 +11,7 @@ with test_tabs
 
 test "pictures that share a title, even with ours, each have their own tower, Undo and mark" {
   set_time_limit(120s)
-  tab = open_album(["Fizz!", "Fizz!"])
+  tab = open_mess(titles: ["Fizz!", "Fizz!"])
   tab.click("Fizz!")
   tab.click(supply("cork"))
   tab.click("Fizz!, picture 15")
@@ -29,7 +31,7 @@ test "pictures that share a title, even with ours, each have their own tower, Un
 
 test "the last picture has no next one" {
   set_time_limit(120s)
-  tab = open_album(["Only"])
+  tab = open_mess(titles: ["Only"])
   tab.click("Only, picture 15")
   win_by_peeking(tab)
   expect not tab.is_visible("Next picture")
@@ -38,7 +40,7 @@ test "the last picture has no next one" {
 test "all of a full album is in view on a phone, and so is the whole of a wide title" {
   set_time_limit(120s)
   widest = "W".repeat(30)
-  tab = open_album(numbered_titles(29) + [widest])
+  tab = open_mess(titles: numbered_titles(29) + [widest])
   width = each(320, 900, 1280)
   tab.resize(width, 740)
   tab.click("{widest}, picture 44")
@@ -52,7 +54,7 @@ test "all of a full album is in view on a phone, and so is the whole of a wide t
 
 test "the bracket keys turn the pages, and go round at the ends" {
   set_time_limit(120s)
-  tab = open_album(numbered_titles(30))
+  tab = open_mess(titles: numbered_titles(30))
   for (key, title) in [("]", "No. 1"), ("[", "Your Own Mess"), ("[", "The Leaning Pink Tower")] {
     tab.press(key)
     expect heading(tab) == title
@@ -65,10 +67,8 @@ test "the bracket keys turn the pages, and go round at the ends" {
 
 test "a picture is taken down only after a yes, with its tower and mark, and ours can't be" {
   set_time_limit(120s)
-  tab = open_album(["Fizz!"])
-  cup = `[{"kind":"cup","x":8}]`
-  saved = `{"solved":["id 0","Fizz!"],"towers":{"id 0":` + cup + `,"Fizz!":` + cup + `}}`
-  tab.store(:local, "leaning-pink-tower", saved)
+  tab = open_mess(titles: ["Fizz!"])
+  store_progress(tab, [("id 0", [cup(8)]), ("Fizz!", [cup(8)])], solved: ["id 0", "Fizz!"])
   tab.click("Fizz!, picture 15, solved")
   tab.click("Take it down")
   tab.click("Keep it")
@@ -84,7 +84,7 @@ test "a picture is taken down only after a yes, with its tower and mark, and our
 
 test "a take-down sends a tab that showed it to the blank page, and leaves a later picture's alone" {
   set_time_limit(120s)
-  tab = open_album(numbered_titles(3))
+  tab = open_mess(titles: numbered_titles(3))
   (same, later) = (open_game(), open_game())
   for viewer in [tab, same] { viewer.click("No. 1, picture 15") }
   later.click("No. 2, picture 16")

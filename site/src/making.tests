@@ -1,12 +1,13 @@
 // Making a picture on the blank page.
 import test_tabs { BrowserTab, becomes_true, css, role, wait }
+import ./progress { store_progress }
 import ./rules/designs {
   at, climbing, cork, cup, fizz, flat, hasty, nearly_straight, one_change, toppling, touchy,
   two_cups,
 }
 import ./rules/pieces { Piece }
 import ./steps {
-  drag_in, finish_try, heading, homemade_count, numbered_titles, open_album, open_game, status,
+  drag_in, finish_try, heading, homemade_count, numbered_titles, open_mess, open_game, status,
   supply, take_down, tower, win_by_peeking,
 }
 
@@ -24,7 +25,7 @@ fn name_it(tab: BrowserTab, title: Str) {
 
 test "a tower becomes a picture that opens unsolved and empty, and the blank page keeps it" {
   set_time_limit(120s)
-  tab = open_album([], mess: two_cups)
+  tab = open_mess(two_cups)
   (built, other) = (tower(tab), open_game())
   expect not tab.is_visible("Make it a picture")
   finish_try(tab)
@@ -53,7 +54,7 @@ test "a tower becomes a picture that opens unsolved and empty, and the blank pag
 
 test "making, winning and taking down another Fizz! leaves picture 7 as it was" {
   set_time_limit(120s)
-  tab = open_album([], mess: fizz)
+  tab = open_mess(fizz)
   tab.click("Fizz!")
   tab.click(supply("cork"))
   tab.click("Your Own Mess")
@@ -81,7 +82,7 @@ test "a tower that's refused gets a sentence, and stays as it was" {
     (touchy, "It loses at pace 1 with the picked cork a notch to the right, "),
   )
 
-  tab = open_album([], mess: mess)
+  tab = open_mess(mess)
   built = tower(tab)
   finish_try(tab)
   tab.click("Make it a picture")
@@ -94,7 +95,7 @@ test "a tower that's refused gets a sentence, and stays as it was" {
 
 // Squeezes a tower on the blank page, and waits for the check to refuse it.
 fn open_refused(mess: [Piece]) -> BrowserTab {
-  tab = open_album([], mess: mess)
+  tab = open_mess(mess)
   finish_try(tab)
   tab.click("Make it a picture")
   expect becomes_true(10s, () => tab.count(css("progress")) == 0)
@@ -135,7 +136,7 @@ test "the earliest piece's slip is named, though a later one's loses at a slower
 
 test "a tower that's dragged together and loses after one nudge has that piece picked" {
   set_time_limit(120s)
-  tab = open_album([])
+  tab = open_mess()
   for piece in climbing {
     drag_in(tab, piece.kind.label, F64(piece.x), 250.0, width: 760.0)
   }
@@ -150,7 +151,7 @@ test "a tower that's dragged together and loses after one nudge has that piece p
 
 test "a check shows its progress, and a change, a retry or a turn of the page abandons it" {
   set_time_limit(120s)
-  tab = open_album([], mess: two_cups)
+  tab = open_mess(two_cups)
   finish_try(tab)
   tab.click("Make it a picture")
   wait(200ms)
@@ -160,7 +161,7 @@ test "a check shows its progress, and a change, a retry or a turn of the page ab
     "change" => tab.click(supply("cork"))
     "retry" => tab.click("Try again")
     "turn" => tab.click("First Blush")
-    else => tab.store(:local, "leaning-pink-tower", `{}`)
+    else => store_progress(tab, [])
   }
 
   wait(3s)
@@ -169,7 +170,7 @@ test "a check shows its progress, and a change, a retry or a turn of the page ab
 
 test "a 31st picture is refused, even if the album fills up while it's being named" {
   set_time_limit(120s)
-  tab = open_album(numbered_titles(29), mess: two_cups)
+  tab = open_mess(two_cups, titles: numbered_titles(29))
   other = open_game()
   for maker in [tab, other] {
     finish_try(maker)

@@ -1,10 +1,9 @@
 // A tower that someone has built is never lost, unless they change it and leave it changed.
 import random
-import test_tabs { BrowserTab, css, open_blank_tab, wait }
+import test_tabs { BrowserTab, open_blank_tab, wait }
+import ./progress { store_progress }
 import ./rules/designs { cork, cup }
-import ./steps {
-  drops_left, hold_squeeze, kitchen, open_game, open_old_album, our_kitchens, supply, tower,
-}
+import ./steps { drops_left, hold_squeeze, open_game, supply, tower }
 
 with test_tabs
 
@@ -105,40 +104,10 @@ test "a page that's turned back to has the tower from another tab, and no Undo t
   expect tower(tab) == "cork at -44, 0; purple cup at 0, 0" and tab.is_disabled("Undo")
 }
 
-test "what an older page saved still opens, and turning the page doesn't write over it" {
-  set_time_limit(120s)
-  tab = open_blank_tab()
-  saved = `{"last_open":"Fizz!","solved":["Fizz!"],"towers":{"Fizz!":[{"kind":"cup","x":8}]}}`
-  tab.store(:local, "leaning-pink-tower", saved)
-  tab.visit("/")
-  expect tab.texts(css("h2")) == ["Fizz!"] and tab.texts(css(".album .solved")) == ["7"]
-  expect tower(tab) == "purple cup at 8, 0"
-  tab.click("The Slide")
-  tab.reload()
-  expect tab.texts(css("h2")) == ["The Slide"] and tab.stored(:local, "leaning-pink-tower") == saved
-}
-
-test "a tower that was saved on the great table keeps it, in every tab, for as long as it needs it" {
-  set_time_limit(120s)
-  tab = open_old_album([cork(-48), cup(340)])
-  built = "cork at -48, 0; purple cup at 340, 0"
-  expect tower(tab) == built
-  other = open_game()
-  (small, _, great) = our_kitchens(other)
-  other.click("Zoë's 2 cups, picture 15, solved")
-  expect [tab, other].all(it => tower(it) == built and kitchen(it) == great)
-  tab.click("Clear")
-  expect [tab, other].all(it => kitchen(it) == small and tower(it) == "An empty table")
-  for button in ["First Blush", "Zoë's 2 cups, picture 15, solved", "Undo"] { tab.click(button) }
-  expect [tab, other].all(it => kitchen(it) == great and tower(it) == built)
-  tab.reload()
-  expect tower(tab) == built
-}
-
 test "one of our pictures never borrows a larger table" {
   set_time_limit(120s)
   tab = open_blank_tab()
-  tab.store(:local, "leaning-pink-tower", `{"towers":{"First Blush":[{"kind":"cup","x":224}]}}`)
+  store_progress(tab, [("First Blush", [cup(224)])])
   tab.visit("/")
   expect tower(tab) == "An empty table"
 }

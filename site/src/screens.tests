@@ -2,7 +2,7 @@
 import random
 import test_tabs { BrowserTab, css, role, wait }
 import ./rules/pieces { Kind, Piece }
-import ./steps { color_near, drops_left, open_album, open_game, pixel, point, tower }
+import ./steps { color_near, drops_left, open_mess, open_game, pixel, point, tower }
 
 with test_tabs
 
@@ -79,7 +79,7 @@ test "in any window, the scene fills its frame in its true shape" {
 test "a click on the outermost ink of any piece picks it" {
   set_time_limit(240s)
   piece = Piece { kind: each(Kind.all.filter(kind => not kind.is_fixture())), x: 0 }
-  tab = open_album([], mess: [piece])
+  tab = open_mess([piece])
   wait(1s)
   (middle, _) = pixel(tab, 0.0, 0.0, width: 760.0)
   for share in [0.3, 0.7] {

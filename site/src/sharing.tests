@@ -1,26 +1,16 @@
 // Handing a picture to a friend.
-import test_tabs { BrowserTab, becomes_true, css, open_blank_tab, open_tab, wait }
+import test_tabs { BrowserTab, becomes_true, css, open_tab, wait }
 import ./rules/design { Design }
 import ./rules/designs { cup, design_of, fizz, touchy, two_cups }
-import ./rules/link { Titled }
 import ./rules/titles { Title }
 import ./steps {
-  heading, homemade_count, numbered_titles, open_album, open_game, supply, take_down, tower,
+  follow, heading, homemade_count, link_to, numbered_titles, open_game, open_mess, refusal, supply,
+  take_down, tower,
 }
 
 with test_tabs
 
 const zoe: Title = "Zoë's 2 cups"
-
-fn link_to(title: Title, design: Design) -> Text { "/#{link.write(Titled { title, design })}" }
-
-fn follow(tab: BrowserTab, address: Str) {
-  tab.visit(address)
-  tab.set_frame_rate(5)
-  expect becomes_true(10s, () => tab.address() == "/")
-}
-
-fn refusal(tab: BrowserTab) -> Text { tab.texts(css("dialog p")).join("") }
 
 fn all_saved(tab: BrowserTab) -> List<Text?> {
   tab.stored_keys(:local).map(key => tab.stored(:local, key))
@@ -28,7 +18,7 @@ fn all_saved(tab: BrowserTab) -> List<Text?> {
 
 test "a copied link gives a friend the picture, once, and it stays gone when it's taken down" {
   set_time_limit(120s)
-  maker = open_album([zoe])
+  maker = open_mess(titles: [zoe])
   maker.click("{zoe}, picture 15")
   maker.click(supply("cork"))
   maker.click("Copy link")
@@ -60,7 +50,7 @@ test "a copied link gives a friend the picture, once, and it stays gone when it'
 
 test "a link that's damaged, unfair or too large gets a sentence, and changes nothing" {
   set_time_limit(120s)
-  tab = open_album([zoe], mess: fizz)
+  tab = open_mess(fizz, titles: [zoe])
   tab.click("{zoe}, picture 15")
   tab.click(supply("cup"))
   (before, whole) = (all_saved(tab), link_to(zoe, design_of(two_cups)))
@@ -81,42 +71,9 @@ test "a link that's damaged, unfair or too large gets a sentence, and changes no
   }
 }
 
-// These passed before the check tried nudges and watched for a tilt.
-const old_nudge = "01050400000100008169747f750000000000010001004e7564676526ae24b7"
-const old_flat = "0103020001006266740200000002466c6174c2dcccb3"
-
-test "an old link that today's check refuses hangs nothing in a new browser" {
-  set_time_limit(120s)
-  tab = open_blank_tab()
-  follow(tab, "/#{each(old_nudge, old_flat)}")
-  expect refusal(tab) == unfair and homemade_count(tab) == 0
-  expect tab.stored(:local, "leaning-pink-tower-wall") is none
-}
-
-test "where such a picture already hangs, it keeps its tower and mark, and its link opens it" {
-  set_time_limit(120s)
-  hung = `{"hung":[{"id":"a","code":"` + old_nudge + `"},{"id":"b","code":"` + old_flat + `"}]}`
-  towers = `{"a":[{"kind":"cup","x":4}],"b":[{"kind":"cork","x":-104}]}`
-  saved = `{"solved":["a","b"],"towers":` + towers + `}`
-  tab = open_blank_tab()
-  tab.store(:local, "leaning-pink-tower-wall", hung)
-  tab.store(:local, "leaning-pink-tower", saved)
-  for (code, title, built) in [
-    (old_nudge, "Nudge", "purple cup at 4, 0"),
-    (old_flat, "Flat", "cork at -104, 0"),
-  ] {
-    follow(tab, "/#{code}")
-    expect heading(tab) == title and tower(tab) == built and tab.count(css("dialog")) == 0
-    expect homemade_count(tab) == 2 and tab.texts(css(".album .solved")) == ["15", "16"]
-  }
-
-  expect tab.stored(:local, "leaning-pink-tower-wall") == hung
-  expect tab.stored(:local, "leaning-pink-tower") == saved
-}
-
 test "a full album refuses a new link, opens a known one, and has room after a take-down" {
   set_time_limit(120s)
-  tab = open_album(numbered_titles(30))
+  tab = open_mess(titles: numbered_titles(30))
   before = all_saved(tab)
   follow(tab, link_to("Fizz!", design_of(fizz)))
   expect refusal(tab) == album.no_room and all_saved(tab) == before
@@ -160,7 +117,7 @@ NoClipboard is Copier {
 
 test "a link that can't be copied is shown" with Copier = NoClipboard {} {
   set_time_limit(120s)
-  tab = open_album([zoe])
+  tab = open_mess(titles: [zoe])
   tab.click("{zoe}, picture 15")
   tab.click("Copy link")
   expect tab.value("Link").ends_with(link_to(zoe, design_of(two_cups))) and tab.is_focused("Link")

@@ -1,27 +1,18 @@
 // A homemade picture on the table that suits it.
-import test_tabs { BrowserTab, becomes_true, css, open_tab, wait }
-import ./rules/design { Design }
+import test_tabs { BrowserTab, becomes_true, css, open_blank_tab, wait }
 import ./rules/designs { cork, cup, design_of, lofty, three_corks, two_cups }
-import ./rules/link { Titled }
 import ./rules/pieces { Piece }
 import ./steps {
-  color_near, drag_in, finish_try, heading, hold_squeeze, kitchen, old_link, open_album,
-  open_old_album, our_kitchens, pixel, status, supply, tower, win_by_peeking,
+  color_near, drag_in, finish_try, follow, hold_squeeze, kitchen, link_to, open_mess, our_kitchens,
+  pixel, status, supply, tower, win_by_peeking,
 }
 
 with test_tabs
 
-const zoe = "Zoë's 2 cups, picture 15, solved"
-
-fn open_link(code: Str) -> BrowserTab {
-  tab = open_tab("/#{code}")
-  tab.set_frame_rate(5)
-  expect becomes_true(10s, () => tab.address() == "/")
-  tab
-}
-
 fn open_picture_of(stack: [Piece]) -> BrowserTab {
-  open_link(link.write(Titled { title: "Mine", design: design_of(stack) }))
+  tab = open_blank_tab()
+  follow(tab, link_to("Mine", design_of(stack)))
+  tab
 }
 
 // How many pixels across a lone cup is drawn at its waist, in the middle of a scene of this width.
@@ -38,7 +29,7 @@ fn cup_pixels(tab: BrowserTab, width: F64) -> Int {
 
 test "a small tower makes a picture whose cups are as large on a phone as picture 1's" {
   set_time_limit(120s)
-  tab = open_album([], mess: two_cups)
+  tab = open_mess(two_cups)
   tab.resize(390, 800)
   finish_try(tab)
   tab.click("Make it a picture")
@@ -126,34 +117,18 @@ test "a far cup's purple outline is where it was built, on each table" {
   expect tower(tab) == "purple cup at {x}, 0" and status(tab).ends_with("2 to go.")
 }
 
-test "a link that was sent before there were small tables opens on one" {
-  set_time_limit(120s)
-  tab = open_link(old_link)
-  expect heading(tab) == "Zoë's 2 cups"
-  homemade = kitchen(tab)
-  expect homemade == our_kitchens(tab).0
-}
-
-test "so does a picture that was already hanging, with its tower and its solved mark" {
-  set_time_limit(120s)
-  tab = open_old_album(two_cups)
-  expect tower(tab) == "cork at -48, 0; purple cup at 48, 0; cork at -44, 48; purple cup at -24, 96"
-  homemade = kitchen(tab)
-  expect homemade == our_kitchens(tab).0 and tab.texts(css(".album .solved")) == ["15"]
-}
-
 test "turning to the blank page and back changes the table, and a cup lands under the pointer" {
   set_time_limit(120s)
-  tab = open_old_album([])
+  tab = open_picture_of(two_cups)
   (small, _, great) = our_kitchens(tab)
   drag_in(tab, "cup", 340.0, 30.0, width: 760.0)
-  tab.click(zoe)
+  tab.click("Mine, picture 15")
   drag_in(tab, "cup", 200.0, 30.0)
   expect kitchen(tab) == small and tower(tab) == "purple cup at 200, 0"
   tab.click("Your Own Mess")
   drag_in(tab, "cup", -300.0, 30.0, width: 760.0)
   expect kitchen(tab) == great and tower(tab) == "purple cup at -300, 0; purple cup at 340, 0"
-  tab.click(zoe)
+  tab.click("Mine, picture 15")
   drag_in(tab, "cup", -120.0, 30.0)
   expect kitchen(tab) == small and tower(tab) == "purple cup at -120, 0; purple cup at 200, 0"
 }

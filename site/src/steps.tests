@@ -1,48 +1,49 @@
 // The things that a person does on the page, for its tests to share.
 import json
-import test_tabs { BrowserTab, TestColor, becomes_true, css, open_blank_tab, open_tab, wait }
+import test_tabs { BrowserTab, TestColor, becomes_true, css, open_blank_tab, wait }
+import ./progress { store_open_page, store_progress }
 import ./rules/album { Album }
+import ./rules/design { Design }
 import ./rules/designs { approved, two_cups }
+import ./rules/link { Titled }
 import ./rules/pieces { Piece }
 import ./rules/titles { Title }
 
-pub fn open_game() -> BrowserTab {
-  tab = open_tab("/")
-  tab.set_frame_rate(5)
-  wait(400ms)
-  tab
+pub fn open_game() -> BrowserTab { load(open_blank_tab()) }
+
+// Opens the game on the blank page with this tower, and with a homemade picture for each title.
+// Those are all of `two_cups`, and their ids are "id 0", "id 1" and so on.
+pub fn open_mess(stack: [Piece] = [], titles: [Title] = [], has_touch: Bool = false) -> BrowserTab {
+  tab = open_blank_tab()
+  if has_touch { tab.add_touch_screen() }
+  if not titles.is_empty() { store_album(tab, titles) }
+  store_progress(tab, [("Your Own Mess", stack)])
+  store_open_page(tab, "Your Own Mess")
+  load(tab)
 }
 
-// Opens the game with this tower on the blank page, and a homemade picture for each title.
-pub fn open_album(titles: [Title], mess: [Piece] = [], has_touch: Bool = false) -> BrowserTab {
+fn store_album(tab: BrowserTab, titles: [Title]) {
   var album = Album()
   passed = approved(two_cups)
   for i, title in titles { _ = album.hang("id {i}", title, passed) }
-  tab = open_blank_tab()
-  if has_touch { tab.add_touch_screen() }
   tab.store(:local, "leaning-pink-tower-wall", json.encode(album))
-  towers = `{"Your Own Mess":` + json.encode<List<Piece>>(mess) + `}`
-  tab.store(:local, "leaning-pink-tower", `{"last_open":"Your Own Mess","towers":` + towers + `}`)
+}
+
+// Loads the game in a tab whose storage has been set up.
+pub fn load(tab: BrowserTab) -> ignorable BrowserTab {
   tab.visit("/")
   tab.set_frame_rate(5)
   wait(400ms)
   tab
 }
 
-// The link to a picture of `two_cups`, as the page wrote it when every picture had the great table.
-pub const old_link = "010402000101008c74757a0000000000005a6fc3ab277320322063757073b5c3b6c1"
+pub fn link_to(title: Title, design: Design) -> Text { "/#{link.write(Titled { title, design })}" }
 
-// Opens that picture in an album of that time, where it's solved and has this tower.
-pub fn open_old_album(built: [Piece]) -> BrowserTab {
-  tab = open_blank_tab()
-  tab.store(:local, "leaning-pink-tower-wall", `{"hung":[{"id":"old","code":"` + old_link + `"}]}`)
-  towers = `{"old":` + json.encode<List<Piece>>(built) + `}`
-  tab.store(:local, "leaning-pink-tower", `{"solved":["old"],"towers":` + towers + `}`)
-  tab.visit("/")
+// Opens a link, and waits until it has been dealt with.
+pub fn follow(tab: BrowserTab, address: Str) {
+  tab.visit(address)
   tab.set_frame_rate(5)
-  tab.click("Zoë's 2 cups, picture 15, solved")
-  wait(400ms)
-  tab
+  expect becomes_true(10s, () => tab.address() == "/")
 }
 
 // Some pixels of the kitchen behind the tower, which tell one table from another.
@@ -85,6 +86,7 @@ pub fn take_down(tab: BrowserTab) {
   tab.click("Yes, take it down")
 }
 
+pub fn refusal(tab: BrowserTab) -> Text { tab.texts(css("dialog p")).join("") }
 pub fn heading(tab: BrowserTab) -> Text { tab.texts(css(".brief h2")).join("") }
 pub fn homemade_count(tab: BrowserTab) -> Int { tab.count(css(".homemade button")) }
 pub fn status(tab: BrowserTab) -> Text { tab.texts(css(".verdict")).join("") }

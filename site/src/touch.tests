@@ -4,7 +4,7 @@ import random
 import test_tabs { BrowserTab, css, role, wait }
 import ./rules/designs { at, cup }
 import ./rules/pieces { Kind, Piece }
-import ./steps { open_album, pixel, supply, tower }
+import ./steps { open_mess, pixel, supply, tower }
 
 with test_tabs
 
@@ -12,7 +12,7 @@ const great_scene = 760.0
 
 // Opens the blank page on a touch screen, with nothing picked.
 fn open_phone(mess: [Piece], width: Int = 360, height: Int = 740) -> BrowserTab {
-  tab = open_album([], mess: mess, has_touch: true)
+  tab = open_mess(mess, has_touch: true)
   tab.resize(width, height)
   wait(400ms)
   tab
