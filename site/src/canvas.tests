@@ -1,11 +1,11 @@
 // Reads the canvas back, to see that liquid is drawn in its own color wherever it is.
 import test_tabs { BrowserTab, css, wait }
+import ./rules/designs { at }
 import ./rules/pieces { Kind, Piece }
-import ./steps { color_near, hold_squeeze, open_mess, pixel, status }
+import ./steps { color_near, great_scene, hold_squeeze, open_mess, pixel, status }
 
 with test_tabs
 
-fn at(kind: Kind, x: Int) -> Piece { Piece { kind, x } }
 fn with_soda(kind: Kind, x: Int) -> Piece { Piece { kind, x, has_soda: true } }
 
 // Opens the blank page with a tower on it, ready to be squeezed hard.
@@ -21,7 +21,7 @@ fn squeeze_dry(tab: BrowserTab) {
   expect status(tab) == "What a lovely mess."
 }
 
-fn color(tab: BrowserTab, x: F64, y: F64) -> Text { color_near(tab, x, y, width: 760.0) }
+fn color(tab: BrowserTab, x: F64, y: F64) -> Text { color_near(tab, x, y, width: great_scene) }
 
 // The outer cups lean so far that they spill by themselves, and the lemon fills the middle one.
 const three_spills: List<Piece> = [
@@ -88,7 +88,7 @@ test "a teapot and a sponge show the color of what's in them" {
 }
 
 fn is_putty(tab: BrowserTab, x: F64, y: F64) -> Bool {
-  (across, down) = pixel(tab, x, y, width: 760.0)
+  (across, down) = pixel(tab, x, y, width: great_scene)
   specks = List.filled_by(5, i => tab.color_at(css("#tower"), across + F64(i - 2), down))
   specks.any(speck => speck.g > max(speck.r, speck.b) + 40)
 }

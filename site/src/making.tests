@@ -7,21 +7,11 @@ import ./rules/designs {
 }
 import ./rules/pieces { Piece }
 import ./steps {
-  drag_in, finish_try, heading, homemade_count, numbered_titles, open_mess, open_game, status,
-  supply, take_down, tower, win_by_peeking,
+  drag_in, finish_try, great_scene, heading, homemade_count, name_it, numbered_titles, open_game,
+  open_mess, pass_check, status, supply, take_down, tower, win_by_peeking,
 }
 
 with test_tabs
-
-fn pass_check(tab: BrowserTab) {
-  tab.click("Make it a picture")
-  expect becomes_true(10s, () => tab.is_visible("Hang it up"))
-}
-
-fn name_it(tab: BrowserTab, title: Str) {
-  tab.type("Title", title)
-  tab.press("enter")
-}
 
 test "a tower becomes a picture that opens unsolved and empty, and the blank page keeps it" {
   set_time_limit(120s)
@@ -138,7 +128,7 @@ test "a tower that's dragged together and loses after one nudge has that piece p
   set_time_limit(120s)
   tab = open_mess()
   for piece in climbing {
-    drag_in(tab, piece.kind.label, F64(piece.x), 250.0, width: 760.0)
+    drag_in(tab, piece.kind.label, F64(piece.x), 250.0, width: great_scene)
   }
 
   finish_try(tab)

@@ -2,7 +2,7 @@
 import random
 import test_tabs { BrowserTab, css, role, wait }
 import ./rules/pieces { Kind, Piece }
-import ./steps { color_near, drops_left, open_mess, open_game, pixel, point, tower }
+import ./steps { color_near, drops_left, great_scene, open_game, open_mess, pixel, point, tower }
 
 with test_tabs
 
@@ -81,9 +81,9 @@ test "a click on the outermost ink of any piece picks it" {
   piece = Piece { kind: each(Kind.all.filter(kind => not kind.is_fixture())), x: 0 }
   tab = open_mess([piece])
   wait(1s)
-  (middle, _) = pixel(tab, 0.0, 0.0, width: 760.0)
+  (middle, _) = pixel(tab, 0.0, 0.0, width: great_scene)
   for share in [0.3, 0.7] {
-    (_, down) = pixel(tab, 0.0, share * F64(piece.kind.height), width: 760.0)
+    (_, down) = pixel(tab, 0.0, share * F64(piece.kind.height), width: great_scene)
     for side in [-1.0, 1.0] {
       var out = F64(piece.kind.width) / 2.0 + 48.0
       while tab.color_at(css("#tower"), middle + side * out, down).a == 0 { out -= 3.0 }

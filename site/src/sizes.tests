@@ -3,8 +3,9 @@ import test_tabs { BrowserTab, becomes_true, css, open_blank_tab, wait }
 import ./rules/designs { cork, cup, design_of, lofty, three_corks, two_cups }
 import ./rules/pieces { Piece }
 import ./steps {
-  color_near, drag_in, finish_try, follow, hold_squeeze, kitchen, link_to, open_mess, our_kitchens,
-  pixel, status, supply, tower, win_by_peeking,
+  color_near, drag_in, finish_try, follow, great_scene, hold_squeeze, kitchen, link_to,
+  middling_scene, name_it, open_mess, our_kitchens, pass_check, pixel, small_scene, status, supply,
+  tower, win_by_peeking,
 }
 
 with test_tabs
@@ -32,13 +33,11 @@ test "a small tower makes a picture whose cups are as large on a phone as pictur
   tab = open_mess(two_cups)
   tab.resize(390, 800)
   finish_try(tab)
-  tab.click("Make it a picture")
-  expect becomes_true(10s, () => tab.is_visible("Hang it up"))
-  tab.type("Title", "Mine")
-  tab.press("enter")
-  homemade = cup_pixels(tab, 506.0)
+  pass_check(tab)
+  name_it(tab, "Mine")
+  homemade = cup_pixels(tab, small_scene)
   tab.click("First Blush")
-  expect homemade == cup_pixels(tab, 506.0) and 46 <= homemade <= 48
+  expect homemade == cup_pixels(tab, small_scene) and 46 <= homemade <= 48
 }
 
 test "on the small table, the same tower is dragged into place and wins, and a cup stops at 220" {
@@ -99,7 +98,7 @@ test "on any screen, a picture's scene is as large as that of our page with the 
 
 test "a far cup's purple outline is where it was built, on each table" {
   set_time_limit(120s)
-  (x, width) = each((200, 506.0), (260, 626.0), (340, 760.0))
+  (x, width) = each((200, small_scene), (260, middling_scene), (340, great_scene))
   tab = open_picture_of(two_cups + [cup(x)])
   wait(400ms)
   inks = [-40.0, -16.0, 16.0, 37.0].map(offset => {
@@ -121,12 +120,12 @@ test "turning to the blank page and back changes the table, and a cup lands unde
   set_time_limit(120s)
   tab = open_picture_of(two_cups)
   (small, _, great) = our_kitchens(tab)
-  drag_in(tab, "cup", 340.0, 30.0, width: 760.0)
+  drag_in(tab, "cup", 340.0, 30.0, width: great_scene)
   tab.click("Mine, picture 15")
   drag_in(tab, "cup", 200.0, 30.0)
   expect kitchen(tab) == small and tower(tab) == "purple cup at 200, 0"
   tab.click("Your Own Mess")
-  drag_in(tab, "cup", -300.0, 30.0, width: 760.0)
+  drag_in(tab, "cup", -300.0, 30.0, width: great_scene)
   expect kitchen(tab) == great and tower(tab) == "purple cup at -300, 0; purple cup at 340, 0"
   tab.click("Mine, picture 15")
   drag_in(tab, "cup", -120.0, 30.0)

@@ -81,6 +81,16 @@ pub fn finish_try(tab: BrowserTab) {
   expect becomes_true(45s, () => tab.is_visible("Make it a picture"))
 }
 
+pub fn pass_check(tab: BrowserTab) {
+  tab.click("Make it a picture")
+  expect becomes_true(10s, () => tab.is_visible("Hang it up"))
+}
+
+pub fn name_it(tab: BrowserTab, title: Str) {
+  tab.type("Title", title)
+  tab.press("enter")
+}
+
 pub fn take_down(tab: BrowserTab) {
   tab.click("Take it down")
   tab.click("Yes, take it down")
@@ -100,7 +110,10 @@ pub fn hold_squeeze(tab: BrowserTab, time: Duration) {
   tab.pointer_up()
 }
 
-const small_scene = 506.0
+// How wide the scene is on each table.
+pub const small_scene = 506.0
+pub const middling_scene = 626.0
+pub const great_scene = 760.0
 
 // The pixel for a point of a scene that's `width` across, with the table 56 up.
 pub fn pixel(tab: BrowserTab, x: F64, y: F64, width: F64 = small_scene) -> (F64, F64) {

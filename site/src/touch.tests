@@ -4,11 +4,9 @@ import random
 import test_tabs { BrowserTab, css, role, wait }
 import ./rules/designs { at, cup }
 import ./rules/pieces { Kind, Piece }
-import ./steps { open_mess, pixel, supply, tower }
+import ./steps { great_scene, open_mess, pixel, supply, tower }
 
 with test_tabs
-
-const great_scene = 760.0
 
 // Opens the blank page on a touch screen, with nothing picked.
 fn open_phone(mess: [Piece], width: Int = 360, height: Int = 740) -> BrowserTab {

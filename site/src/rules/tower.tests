@@ -1,6 +1,5 @@
+import ./designs { at }
 import ./pieces { Kind }
-
-fn at(kind: Kind, x: Int) -> Piece { Piece { kind, x } }
 
 fn inside(piece: Int, drops: Int) -> Load { Load { piece, parts: drops * parts_per_drop } }
 
