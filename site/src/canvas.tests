@@ -1,7 +1,7 @@
 // Reads the canvas back, to see that liquid is drawn in its own color wherever it is.
 import test_tabs { BrowserTab, css, wait }
-import ./rules/designs { at }
 import ./rules/pieces { Kind, Piece }
+import ./rules/sample_towers { at }
 import ./steps { color_near, great_scene, hold_squeeze, open_mess, pixel, status }
 
 with test_tabs

@@ -1,7 +1,7 @@
 // Homemade pictures in the album.
 import test_tabs { css, wait }
 import ./progress { store_progress }
-import ./rules/designs { cup }
+import ./rules/sample_towers { cup }
 import ./steps {
   drops_left, heading, hold_squeeze, homemade_count, numbered_titles, open_mess, open_game, supply,
   take_down, tower, win_by_peeking,

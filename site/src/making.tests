@@ -1,11 +1,11 @@
 // Making a picture on the blank page.
 import test_tabs { BrowserTab, becomes_true, css, role, wait }
 import ./progress { store_progress }
-import ./rules/designs {
+import ./rules/pieces { Piece }
+import ./rules/sample_towers {
   at, climbing, cork, cup, fizz, flat, hasty, nearly_straight, one_change, toppling, touchy,
   two_cups,
 }
-import ./rules/pieces { Piece }
 import ./steps {
   drag_in, finish_try, great_scene, heading, homemade_count, name_it, numbered_titles, open_game,
   open_mess, pass_check, status, supply, take_down, tower, win_by_peeking,

@@ -2,7 +2,7 @@
 import random
 import test_tabs { BrowserTab, open_blank_tab, wait }
 import ./progress { store_progress }
-import ./rules/designs { cork, cup }
+import ./rules/sample_towers { cork, cup }
 import ./steps { drops_left, hold_squeeze, open_game, supply, tower }
 
 with test_tabs

@@ -1,7 +1,7 @@
 // Handing a picture to a friend.
 import test_tabs { BrowserTab, becomes_true, css, open_tab, wait }
 import ./rules/design { Design }
-import ./rules/designs { cup, design_of, fizz, touchy, two_cups }
+import ./rules/sample_towers { cup, design_of, fizz, touchy, two_cups }
 import ./rules/titles { Title }
 import ./steps {
   follow, heading, homemade_count, link_to, numbered_titles, open_game, open_mess, refusal, supply,

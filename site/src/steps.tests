@@ -4,9 +4,9 @@ import test_tabs { BrowserTab, TestColor, becomes_true, css, open_blank_tab, wai
 import ./progress { store_open_page, store_progress }
 import ./rules/album { Album }
 import ./rules/design { Design }
-import ./rules/designs { approved, two_cups }
 import ./rules/link { Titled }
 import ./rules/pieces { Piece }
+import ./rules/sample_towers { approved, two_cups }
 import ./rules/titles { Title }
 
 pub fn open_game() -> BrowserTab { load(open_blank_tab()) }

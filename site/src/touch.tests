@@ -2,8 +2,8 @@
 import math { tau }
 import random
 import test_tabs { BrowserTab, css, role, wait }
-import ./rules/designs { at, cup }
 import ./rules/pieces { Kind, Piece }
+import ./rules/sample_towers { at, cup }
 import ./steps { great_scene, open_mess, pixel, supply, tower }
 
 with test_tabs

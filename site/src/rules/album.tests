@@ -1,5 +1,5 @@
 import ./design { Design }
-import ./designs { approved, cork, cup, design_of, fizz, two_cups }
+import ./sample_towers { approved, cork, cup, design_of, fizz, two_cups }
 
 fn ids(album: Album) -> List<Text> { album.pages().map(page => page.id) }
 

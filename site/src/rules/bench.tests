@@ -1,5 +1,5 @@
-import ./designs { cork, cup, design_of, two_cups }
 import ./our_pictures { pictures, pictures_and_blank }
+import ./sample_towers { cork, cup, design_of, two_cups }
 import ./tables
 
 test "each change can be undone, and a refused one isn't a step" {

@@ -3,16 +3,16 @@ import random
 import ./attempts { Attempt, exact, nudged, slipped }
 import ./bench { Bench }
 import ./build { is_allowed, left_over, supplies }
-import ./designs {
-  approved, at, climbing, cork, cup, design_of, fizz, flat, hasty, nearly_straight, one_change,
-  outcome_of, slight, soda_cup, touchy, two_cups, whole_drawer,
-}
 import ./jumbles { jumbles }
 import ./mix { Hue }
 import ./our_pictures { blank_picture }
 import ./picture { Picture }
 import ./report
 import ./run { play }
+import ./sample_towers {
+  approved, at, climbing, cork, cup, design_of, fizz, flat, hasty, nearly_straight, one_change,
+  outcome_of, slight, soda_cup, touchy, two_cups, whole_drawer,
+}
 import ./stack { settle }
 
 fn flaw_of(stack: [Piece]) -> Flaw? {
@@ -133,7 +133,7 @@ fn greatest_tilt(stack: [Piece]) -> F64 {
   greatest * 180.0 / pi
 }
 
-// The ticket's rules 2 to 5, by way of the tries that our own pictures are proved by.
+// README.md's reasons 2 to 5 for refusing a picture, by way of the attempts that prove our own.
 fn first_broken_rule(design: Design) -> Int? {
   picture = Picture { ..design.picture(), ceiling: blank_picture.ceiling }
   cups = design.solution.filter(piece => piece.kind == :cup)
@@ -157,7 +157,7 @@ fn first_broken_rule(design: Design) -> Int? {
   }
 }
 
-test "on towers near the ticket's, the check agrees with a plain reading of its rules" {
+test "on towers near the samples, the check agrees with a plain reading of README.md" {
   set_time_limit(120s)
   var rng = random.new(1), seen = Set<Int?>()
   for round in 0..160 {

@@ -1,9 +1,9 @@
 import ./build { left_over, supplies }
-import ./designs { at, cork, cup, design_of, fizz, one_change, soda_cup, toppling, two_cups }
 import ./jumbles { jumbles }
 import ./picture { Goal }
 import ./report
 import ./run { play }
+import ./sample_towers { at, cork, cup, design_of, fizz, one_change, soda_cup, toppling, two_cups }
 
 fn tray(picture: Picture) -> List<Text> {
   supplies(picture).map(supply => "{left_over(supply, picture, [])} {supply.label()}")

@@ -1,6 +1,6 @@
-import ./designs { at, cork, design_of, soda_cup, two_cups }
 import ./jumbles { jumbles }
 import ./our_pictures { blank_picture }
+import ./sample_towers { at, cork, design_of, soda_cup, two_cups }
 
 // These were worked out from the layout by another program. If they change, links that were sent
 // stop working.

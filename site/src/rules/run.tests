@@ -1,9 +1,9 @@
 import ./bumps { press_at_bumps }
-import ./designs { at }
 import ./jumbles { jumbles }
 import ./mix { Hue }
 import ./our_pictures { pictures, pictures_and_blank }
 import ./pieces { Kind }
+import ./sample_towers { at }
 
 fn Run.hue(self, piece: Int) -> Hue { @liquids.held[piece].hue() }
 fn Run.drops(self, piece: Int) -> F64 { @liquids.held[piece].in_drops() }

@@ -1,11 +1,11 @@
 import ./attempts { exact, slipped }
 import ./bench { Bench }
 import ./design { Design }
-import ./designs { approved, at, cork, cup, four_cups, lofty, three_corks, two_cups }
 import ./jumbles { jumbles }
 import ./mix { Hue }
 import ./our_pictures { blank_picture, pictures }
 import ./pieces { Piece }
+import ./sample_towers { approved, at, cork, cup, four_cups, lofty, three_corks, two_cups }
 import ./stack { settle }
 
 fn picture_of(solution: [Piece]) -> Picture {

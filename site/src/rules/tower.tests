@@ -1,5 +1,5 @@
-import ./designs { at }
 import ./pieces { Kind }
+import ./sample_towers { at }
 
 fn inside(piece: Int, drops: Int) -> Load { Load { piece, parts: drops * parts_per_drop } }
 

@@ -1,7 +1,7 @@
 // A homemade picture on the table that suits it.
 import test_tabs { BrowserTab, becomes_true, css, open_blank_tab, wait }
-import ./rules/designs { cork, cup, design_of, lofty, three_corks, two_cups }
 import ./rules/pieces { Piece }
+import ./rules/sample_towers { cork, cup, design_of, lofty, three_corks, two_cups }
 import ./steps {
   color_near, drag_in, finish_try, follow, great_scene, hold_squeeze, kitchen, link_to,
   middling_scene, name_it, open_mess, our_kitchens, pass_check, pixel, small_scene, status, supply,

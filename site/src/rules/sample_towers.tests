@@ -1,4 +1,4 @@
-// Towers for the blank page, for tests to share.
+// Towers for the blank page, and helpers that check them, for tests to share.
 import ./check { Approved, Outcome }
 import ./design { Design }
 import ./pieces { Kind, Piece }
