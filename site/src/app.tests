@@ -1,7 +1,9 @@
-import test_tabs { BrowserTab, becomes_true, css, open_blank_tab, wait }
+// Playing our pictures with a mouse and the keys.
+import test_tabs { becomes_true, css, role, wait }
+import ./rules/pieces { Kind, Piece }
 import ./steps {
-  color_near, color_of_patch, drag_in, drops_left, hold_squeeze, open_game, pixel, point, status,
-  supply, tower,
+  build_first_tower, color_near, color_of_patch, drag_in, drops_left, great_scene, hold_squeeze,
+  open_game, open_mess, pixel, point, status, supply, tower,
 }
 
 with test_tabs
@@ -19,13 +21,6 @@ test "the lemon drips at the chosen pace while it's held, and a retry fills it a
   expect status(tab) == "Squeeze until the lemon is dry. You can rest whenever you like."
   tab.click("Try again")
   expect drops_left(tab) == "100 drops left"
-}
-
-fn build_first_tower(tab: BrowserTab, cork_x: F64) {
-  drag_in(tab, "cork", cork_x, 30.0)
-  drag_in(tab, "cork", cork_x, 150.0)
-  drag_in(tab, "cup", -24.0, 150.0)
-  drag_in(tab, "cup", 48.0, 30.0)
 }
 
 test "a leaning tower is dragged together, and holding the lemon turns both cups pink" {
@@ -85,52 +80,6 @@ test "a piece that would be too high is refused, with a reason" {
   tab = open_game()
   for name in ["cork", "cork", "cup", "cup"] { drag_in(tab, name, 0.0, 250.0) }
   expect status(tab) == "That won't fit there." and tab.is_visible("Add cup, 1 left")
-}
-
-test "a touch that's canceled moves nothing, and a second finger doesn't take over a drag" {
-  set_time_limit(120s)
-  tab = open_game()
-  tab.click("Add cup, 2 left")
-  (x, y) = pixel(tab, 0.0, 30.0)
-  (far, _) = pixel(tab, 100.0, 30.0)
-  tab.finger_down(css("#tower"), x, y)
-  tab.finger_move(css("#tower"), far, y)
-  tab.cancel_touch()
-  expect tower(tab) == "purple cup at 0, 0"
-  tab.finger_down(css("#tower"), x, y)
-  tab.finger_move(css("#tower"), far, y)
-  tab.finger_down(css("#tower"), 20.0, y, finger: 2)
-  tab.finger_move(css("#tower"), 50.0, y, finger: 2)
-  tab.finger_up(finger: 2)
-  tab.finger_up()
-  expect tower(tab) == "purple cup at 100, 0"
-}
-
-test "a solved picture, its tower and the open page all outlast a reload" {
-  set_time_limit(120s)
-  tab = open_game()
-  build_first_tower(tab, -44.0)
-  built = tower(tab)
-  expect not tab.is_visible("Next picture") and tab.is_visible("First Blush")
-  hold_squeeze(tab, 18s)
-  tab.click("Next picture")
-  tab.reload()
-  expect tab.texts(css("h2")) == ["Not Those Two"] and tower(tab) == "An empty table"
-  expect tab.texts(css(".album .solved")) == ["1"]
-  tab.click("First Blush, solved")
-  expect tower(tab) == built
-}
-
-test "a saved tower that can't be right is left out" {
-  set_time_limit(120s)
-  tab = open_blank_tab()
-  tab.store(
-    :local,
-    "leaning-pink-tower",
-    each("nonsense", `{"towers":{"First Blush":[{"kind":"teapot","x":0}]}}`),
-  )
-  tab.visit("/")
-  expect tower(tab) == "An empty table"
 }
 
 test "soda turns the cup that it's dropped in, and can be taken out again" {
@@ -221,39 +170,6 @@ test "random clicks and keys break nothing" {
   open_game().run_random_steps(60)
 }
 
-test "sound stays off once it's turned off" {
-  set_time_limit(120s)
-  tab = open_game()
-  tab.click("Turn sound off")
-  tab.reload()
-  expect tab.is_visible("Turn sound on")
-}
-
-test "a finger whose button vanishes under it doesn't stop the next one from dragging" {
-  set_time_limit(120s)
-  tab = open_game()
-  tab.finger_down(supply("cork"), 20.0, 20.0)
-  tab.press_in("Not Those Two", "enter")
-  tab.finger_up()
-  (x, y) = pixel(tab, 100.0, 30.0)
-  tab.finger_down(supply("cup"), 20.0, 20.0, finger: 2)
-  tab.finger_move(css("#tower"), x, y, finger: 2)
-  tab.finger_up(finger: 2)
-  expect tower(tab) == "purple cup at 100, 0"
-}
-
-test "all of a piece's tools fit on a phone" {
-  set_time_limit(120s)
-  tab = open_game()
-  tab.resize(360, 740)
-  tab.click("Your Own Mess")
-  tab.click(supply("teapot"))
-  tab.click(supply("baking soda"))
-  expect tab.count(css(".piece-tools button")) == 5
-  expect tab.bounding_box(css(".piece-tools")).width < tab.bounding_box(css(".stage")).width
-  expect not tab.overflows_horizontally(css("html"))
-}
-
 test "the child's picture, and the star on a cup, show the colors that are wanted" {
   set_time_limit(120s)
   tab = open_game()
@@ -287,4 +203,25 @@ test "a teapot misses its cup once it's turned around" {
     20s,
     () => status(tab) == "Not quite: 2 of 3 right. A cup that should be pink is purple.",
   )
+}
+
+test "a click on the outermost ink of any piece picks it" {
+  set_time_limit(240s)
+  piece = Piece { kind: each(Kind.all.filter(kind => not kind.is_fixture())), x: 0 }
+  tab = open_mess([piece])
+  wait(1s)
+  (middle, _) = pixel(tab, 0.0, 0.0, width: great_scene)
+  for share in [0.3, 0.7] {
+    (_, down) = pixel(tab, 0.0, share * F64(piece.kind.height), width: great_scene)
+    for side in [-1.0, 1.0] {
+      var out = F64(piece.kind.width) / 2.0 + 48.0
+      while tab.color_at(css("#tower"), middle + side * out, down).a == 0 { out -= 3.0 }
+      tab.point_at(css("#tower"), middle + side * out, down)
+      tab.pointer_down()
+      tab.pointer_up()
+      expect tab.is_visible(role(:group, "The selected {piece.kind.label}"))
+      tab.press("escape")
+      wait(400ms)
+    }
+  }
 }

@@ -1,9 +1,10 @@
-// A tower that someone has built is never lost, unless they change it and leave it changed.
+// What's kept between visits and shared between tabs. A tower that someone has built is never lost,
+// unless they change it and leave it changed.
 import random
-import test_tabs { BrowserTab, open_blank_tab, wait }
+import test_tabs { BrowserTab, css, open_blank_tab, wait }
 import ./progress { store_progress }
 import ./rules/sample_towers { cork, cup }
-import ./steps { drops_left, hold_squeeze, open_game, supply, tower }
+import ./steps { build_first_tower, drops_left, hold_squeeze, open_game, supply, tower }
 
 with test_tabs
 
@@ -110,4 +111,39 @@ test "one of our pictures never borrows a larger table" {
   store_progress(tab, [("First Blush", [cup(224)])])
   tab.visit("/")
   expect tower(tab) == "An empty table"
+}
+
+test "a solved picture, its tower and the open page all outlast a reload" {
+  set_time_limit(120s)
+  tab = open_game()
+  build_first_tower(tab, -44.0)
+  built = tower(tab)
+  expect not tab.is_visible("Next picture") and tab.is_visible("First Blush")
+  hold_squeeze(tab, 18s)
+  tab.click("Next picture")
+  tab.reload()
+  expect tab.texts(css("h2")) == ["Not Those Two"] and tower(tab) == "An empty table"
+  expect tab.texts(css(".album .solved")) == ["1"]
+  tab.click("First Blush, solved")
+  expect tower(tab) == built
+}
+
+test "a saved tower that can't be right is left out" {
+  set_time_limit(120s)
+  tab = open_blank_tab()
+  tab.store(
+    :local,
+    "leaning-pink-tower",
+    each("nonsense", `{"towers":{"First Blush":[{"kind":"teapot","x":0}]}}`),
+  )
+  tab.visit("/")
+  expect tower(tab) == "An empty table"
+}
+
+test "sound stays off once it's turned off" {
+  set_time_limit(120s)
+  tab = open_game()
+  tab.click("Turn sound off")
+  tab.reload()
+  expect tab.is_visible("Turn sound on")
 }

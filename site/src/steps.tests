@@ -136,6 +136,14 @@ pub fn drag_in(tab: BrowserTab, name: Str, x: F64, y: F64, width: F64 = small_sc
   tab.pointer_up()
 }
 
+// Drags a tower together on picture 1. It wins with its corks at -44, and is straight at -24.
+pub fn build_first_tower(tab: BrowserTab, cork_x: F64) {
+  drag_in(tab, "cork", cork_x, 30.0)
+  drag_in(tab, "cork", cork_x, 150.0)
+  drag_in(tab, "cup", -24.0, 150.0)
+  drag_in(tab, "cup", 48.0, 30.0)
+}
+
 pub fn color_near(tab: BrowserTab, x: F64, y: F64, width: F64 = small_scene) -> Text {
   (across, down) = pixel(tab, x, y, width: width)
   color_of_patch(tab, css("#tower"), across, down)

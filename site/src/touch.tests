@@ -1,10 +1,10 @@
-// Playing with a finger.
+// Playing with a finger, and how its presses differ from a mouse's.
 import math { tau }
 import random
 import test_tabs { BrowserTab, css, role, wait }
 import ./rules/pieces { Kind, Piece }
 import ./rules/sample_towers { at, cup }
-import ./steps { great_scene, open_mess, pixel, supply, tower }
+import ./steps { great_scene, open_game, open_mess, pixel, supply, tower }
 
 with test_tabs
 
@@ -226,4 +226,36 @@ test "a click on the tray adds its piece while a finger is resting on another" {
   expect tower(tab) == "purple cup at 0, 0"
   tab.finger_up()
   expect tower(tab) == "cork at -44, 0; purple cup at 0, 0"
+}
+
+test "a touch that's canceled moves nothing, and a second finger doesn't take over a drag" {
+  set_time_limit(120s)
+  tab = open_game()
+  tab.click("Add cup, 2 left")
+  (x, y) = pixel(tab, 0.0, 30.0)
+  (far, _) = pixel(tab, 100.0, 30.0)
+  tab.finger_down(css("#tower"), x, y)
+  tab.finger_move(css("#tower"), far, y)
+  tab.cancel_touch()
+  expect tower(tab) == "purple cup at 0, 0"
+  tab.finger_down(css("#tower"), x, y)
+  tab.finger_move(css("#tower"), far, y)
+  tab.finger_down(css("#tower"), 20.0, y, finger: 2)
+  tab.finger_move(css("#tower"), 50.0, y, finger: 2)
+  tab.finger_up(finger: 2)
+  tab.finger_up()
+  expect tower(tab) == "purple cup at 100, 0"
+}
+
+test "a finger whose button vanishes under it doesn't stop the next one from dragging" {
+  set_time_limit(120s)
+  tab = open_game()
+  tab.finger_down(supply("cork"), 20.0, 20.0)
+  tab.press_in("Not Those Two", "enter")
+  tab.finger_up()
+  (x, y) = pixel(tab, 100.0, 30.0)
+  tab.finger_down(supply("cup"), 20.0, 20.0, finger: 2)
+  tab.finger_move(css("#tower"), x, y, finger: 2)
+  tab.finger_up(finger: 2)
+  expect tower(tab) == "purple cup at 100, 0"
 }

@@ -1,8 +1,7 @@
 // The scene in windows of all sizes.
 import random
-import test_tabs { BrowserTab, css, role, wait }
-import ./rules/pieces { Kind, Piece }
-import ./steps { color_near, drops_left, great_scene, open_game, open_mess, pixel, point, tower }
+import test_tabs { BrowserTab, css, wait }
+import ./steps { color_near, drops_left, open_game, pixel, point, supply, tower }
 
 with test_tabs
 
@@ -76,23 +75,14 @@ test "in any window, the scene fills its frame in its true shape" {
   }
 }
 
-test "a click on the outermost ink of any piece picks it" {
-  set_time_limit(240s)
-  piece = Piece { kind: each(Kind.all.filter(kind => not kind.is_fixture())), x: 0 }
-  tab = open_mess([piece])
-  wait(1s)
-  (middle, _) = pixel(tab, 0.0, 0.0, width: great_scene)
-  for share in [0.3, 0.7] {
-    (_, down) = pixel(tab, 0.0, share * F64(piece.kind.height), width: great_scene)
-    for side in [-1.0, 1.0] {
-      var out = F64(piece.kind.width) / 2.0 + 48.0
-      while tab.color_at(css("#tower"), middle + side * out, down).a == 0 { out -= 3.0 }
-      tab.point_at(css("#tower"), middle + side * out, down)
-      tab.pointer_down()
-      tab.pointer_up()
-      expect tab.is_visible(role(:group, "The selected {piece.kind.label}"))
-      tab.press("escape")
-      wait(400ms)
-    }
-  }
+test "all of a piece's tools fit on a phone" {
+  set_time_limit(120s)
+  tab = open_game()
+  tab.resize(360, 740)
+  tab.click("Your Own Mess")
+  tab.click(supply("teapot"))
+  tab.click(supply("baking soda"))
+  expect tab.count(css(".piece-tools button")) == 5
+  expect tab.bounding_box(css(".piece-tools")).width < tab.bounding_box(css(".stage")).width
+  expect not tab.overflows_horizontally(css("html"))
 }
