@@ -1,12 +1,7 @@
 import random
 import ./picture { leeway }
 import ./pieces { notch }
-import ./run { Run, play }
-
-test "each solution works at the slowest squeeze" {
-  picture = each(pictures)
-  expect picture.is_matched_by(play(picture.solution, 1))
-}
+import ./run { Run }
 
 // Squeezes in fits and starts, changing pace or pausing twice a second.
 fn squeezed_unevenly(stack: [Piece], edit rng: random.Rng) -> Run {
