@@ -1,6 +1,7 @@
 // Playing our pictures with a mouse and the keys.
 import test_tabs { becomes_true, css, role, wait }
 import ./rules/pieces { Kind, Piece }
+import ./rules/sample_towers { cork, cup }
 import ./steps {
   build_first_tower, color_near, color_of_patch, drag_in, drops_left, great_scene, hold_squeeze,
   open_game, open_mess, pixel, point, status, supply, tower,
@@ -224,4 +225,45 @@ test "a click on the outermost ink of any piece picks it" {
       wait(400ms)
     }
   }
+}
+
+test "the down arrow puts a cup under its cork, and a refusal shows for a few seconds" {
+  set_time_limit(120s)
+  tab = open_mess([cork(0), cup(0)])
+  for key in ["n", "n", "down"] { tab.press(key) }
+  swapped = "purple cup at 0, 0; cork at 0, 60"
+  expect tower(tab) == swapped
+  tab.press("down")
+  expect tower(tab) == swapped and status(tab) == "That won't fit there."
+  wait(3s)
+  expect status(tab) == "That won't fit there."
+  wait(2s)
+  expect status(tab) == "Build whatever you like, and then squeeze."
+}
+
+test "turning the page ends a peek and keeps the pace, which a reload forgets" {
+  set_time_limit(120s)
+  tab = open_game()
+  tab.type("Drops a second", "3")
+  tab.click("Peek")
+  expect tab.is_visible("Build it for me")
+  for title in ["Not Those Two", "First Blush"] {
+    tab.click(title)
+    expect not tab.is_visible("Build it for me") and tab.value("Drops a second") == "3"
+  }
+
+  tab.reload()
+  expect tab.value("Drops a second") == "10"
+}
+
+test "the ? button lists the keys until Escape is pressed, and the ? key opens nothing" {
+  set_time_limit(120s)
+  tab = open_game()
+  tab.press("?")
+  expect tab.count(css("dialog")) == 0
+  tab.click("How to play")
+  expect tab.texts(css("dialog h2")) == ["How to play"]
+  expect commands.all.all(command => tab.has_text(css("dialog"), command.label))
+  tab.press("escape")
+  expect tab.count(css("dialog")) == 0
 }

@@ -61,6 +61,18 @@ test "making, winning and taking down another Fizz! leaves picture 7 as it was" 
   expect tower(tab) == "cork at 0, 0" and tab.count(css(".album .solved")) == 0
 }
 
+test "a title that only looks empty is hung, and making a picture twice hangs it twice" {
+  set_time_limit(120s)
+  tab = open_mess(two_cups)
+  for count in 1..=2 {
+    tab.click("Your Own Mess")
+    finish_try(tab)
+    pass_check(tab)
+    name_it(tab, "\u{2800}")
+    expect heading(tab) == "\u{2800}" and homemade_count(tab) == count
+  }
+}
+
 test "a tower that's refused gets a sentence, and stays as it was" {
   set_time_limit(120s)
   (mess, reason) = each(

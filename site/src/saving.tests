@@ -4,7 +4,9 @@ import random
 import test_tabs { BrowserTab, css, open_blank_tab, wait }
 import ./progress { store_progress }
 import ./rules/sample_towers { cork, cup }
-import ./steps { build_first_tower, drops_left, hold_squeeze, open_game, supply, tower }
+import ./steps {
+  build_first_tower, drops_left, heading, hold_squeeze, load, open_game, status, supply, tower,
+}
 
 with test_tabs
 
@@ -138,6 +140,20 @@ test "a saved tower that can't be right is left out" {
   )
   tab.visit("/")
   expect tower(tab) == "An empty table"
+}
+
+test "a save that can't be read is set aside without a word, and the next one is kept" {
+  set_time_limit(120s)
+  tab = open_blank_tab()
+  tab.store(:local, "leaning-pink-tower", "nonsense")
+  load(tab)
+  expect heading(tab) == "First Blush" and tower(tab) == "An empty table"
+  expect status(tab) == "Stand a cup in each dashed outline: 2 to go."
+  expect tab.count(css("dialog, [role=alert]")) == 0
+  tab.click(supply("cup"))
+  tab.reload()
+  expect tower(tab) == "purple cup at 0, 0"
+  expect tab.stored(:local, "leaning-pink-tower.unread") == "nonsense"
 }
 
 test "sound stays off once it's turned off" {
