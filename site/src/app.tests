@@ -9,6 +9,25 @@ import ./steps {
 
 with test_tabs
 
+test "README.md's steps win picture 1" {
+  set_time_limit(120s)
+  tab = open_game()
+  for (name, keys) in [
+    ("cork", "shift+left shift+left"),
+    ("cork", "shift+left shift+left"),
+    ("cup", "shift+left up"),
+    ("cup", "shift+right shift+right"),
+  ] {
+    tab.click(supply(name))
+    for key in keys.words() { tab.press(key) }
+  }
+
+  expect tower(tab) == "cork at -48, 0; purple cup at 48, 0; cork at -48, 48; purple cup at -24, 96"
+  hold_squeeze(tab, 10s)
+  expect drops_left(tab) == "0 drops left"
+  expect becomes_true(8s, () => status(tab) == "Just like the picture!")
+}
+
 test "the lemon drips at the chosen pace while it's held, and a retry fills it at once" {
   set_time_limit(120s)
   tab = open_game()
