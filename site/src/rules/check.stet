@@ -48,6 +48,10 @@ fn shakes_of(stack: [Piece]) -> List<Shake> {
 
   var shakes = List<Shake>()
   for at in 0..stack.size {
+    invariant every shake: Shake {
+      if shake.is_slight(stack[..at]) { shakes.has(shake) }
+    }
+
     for distance in [-notch, notch] {
       for pace in sample_paces { shakes.push(Shake { at, distance, pace }) }
     }
