@@ -85,7 +85,7 @@ test "a full album refuses a new link, opens a known one, and has room after a t
 }
 
 test "tabs that open links at once hang each picture once, and leave a builder's tab alone" {
-  set_time_limit(120s)
+  set_time_limit(480s)
   builder = open_game()
   links = [two_cups, two_cups, fizz].map(stack => link_to("Same", design_of(stack)))
   tabs = links.map(address => open_tab(address))

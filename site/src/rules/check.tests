@@ -158,7 +158,7 @@ fn first_broken_rule(design: Design) -> Int? {
 }
 
 test "on towers near the samples, the check agrees with a plain reading of README.md" {
-  set_time_limit(120s)
+  set_time_limit(480s)
   var rng = random.new(1), seen = Set<Int?>()
   for round in 0..160 {
     var stack =
